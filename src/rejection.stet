@@ -1,0 +1,4 @@
+// Why a request was rejected. The client gets "ERR" and the case's name.
+pub type Rejection =
+  | missing  // There's no such recording.
+  | exists   // A recording already has that name.
