@@ -2,3 +2,4 @@
 pub type Rejection =
   | missing  // There's no such recording.
   | exists   // A recording already has that name.
+  | format   // The piece has a run header that makes no sense.
