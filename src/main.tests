@@ -1,6 +1,8 @@
 // These tests run the real main on a simulated network, disk and clock.
+import crc
 import tasks
 import server/scenarios { checkpoint, power_loss, send_sigterm, start, write_bytes }
+import ./model { Period, Rig }
 
 with scenarios
 
@@ -10,8 +12,35 @@ fn with_server(scenario: fn()) {
 
 // Sends a request on the named connection, which stays open. Returns the reply, which is empty if
 // there wasn't one.
-fn send(connection: Str, request: Str) -> Text {
-  write_bytes(connection, "{request}\n", 10s).bytes().utf8_lossy().trim_end()
+fn send_bytes(connection: Str, request: [u8]) -> Text {
+  write_bytes(connection, request, 10s).bytes().utf8_lossy().trim_end()
+}
+
+fn send(connection: Str, line: Str) -> Text { send_bytes(connection, "{line}\n") }
+
+fn piece_request(name: Str, offset: Int, bytes: [u8]) -> List<u8> {
+  concat(["PIECE {name} {offset} {bytes.size} {crc.crc32(0, bytes)}\n", bytes])
+}
+
+// Channel 1 goes off and comes back, and at instants 7 and 8 every channel is off. The runs end at
+// bytes 48, 74, 92 and 126.
+const rig: Rig = Rig {
+  width: 2,
+  periods: [
+    Period { length: 4, channels: [0, 1, 2] },
+    Period { length: 3, channels: [2] },
+    Period { length: 2, channels: [] },
+    Period { length: 3, channels: [2, 1] },
+  ],
+}
+
+// Uploads some of the rig's bytes to the recording named dish.
+fn send_piece(connection: Str, from: Int, to: Int) -> Text {
+  send_bytes(connection, piece_request("dish", from, rig.stream()[from..to]))
+}
+
+fn status_after(received: Int, instants: Int) -> Text {
+  "OK 2 {received} {crc.crc32(0, rig.stream()[..received])} {instants}"
 }
 
 test "a recording's name stays taken after a power failure" {
@@ -25,8 +54,54 @@ test "a recording's name stays taken after a power failure" {
 
 test "when two clients create the same name at once, only one succeeds" {
   with_server(() => {
-    replies = simulate(only: [], () => tasks.map(["a", "b"], rig => send(rig, "CREATE dish 2")))
+    replies =
+      simulate(only: [], () => tasks.map(["a", "b"], client => send(client, "CREATE dish 2")))
     expect replies.sorted() == ["ERR exists", "OK"]
+  })
+}
+
+test "an upload resumes in the middle of a sample or a header after a power failure" {
+  with_server(() => {
+    (cut, instants) = each((39, 2), (55, 4))
+    expect send("before", "CREATE dish 2") == "OK"
+    expect send_piece("before", 0, cut) == "OK {cut}"
+
+    power_loss()
+    start([])
+    expect send("after", "STATUS dish") == status_after(cut, instants)
+    expect send_piece("after", cut, 126) == "OK 126"
+    expect send("after", "STATUS dish") == status_after(126, 12)
+  })
+}
+
+test "a piece that's damaged, repeated or out of order changes nothing" {
+  with_server(() => {
+    expect send_piece("rig", 0, 39) == "ERR missing"
+    expect send("rig", "CREATE dish 2") == "OK"
+    expect send_piece("rig", 0, 39) == "OK 39"
+
+    expect send_piece("rig", 0, 39) == "ERR offset"
+    expect send_piece("rig", 38, 60) == "ERR offset"
+    expect send_piece("rig", 40, 60) == "ERR offset"
+
+    var damaged = piece_request("dish", 39, rig.stream()[39..45])
+    damaged[damaged.size - 1] ^= 1
+    expect send_bytes("rig", damaged) == "ERR checksum"
+
+    good_then_bad = rig.stream()[39..48] + model.header_bytes(5, 9, [1])
+    expect send_bytes("rig", piece_request("dish", 39, good_then_bad)) == "ERR format"
+
+    expect send("rig", "STATUS dish") == status_after(39, 2)
+    expect send_piece("rig", 39, 126) == "OK 126"
+  })
+}
+
+test "when two connections send the same piece at once, it's taken once" {
+  with_server(() => {
+    expect send("rig", "CREATE dish 2") == "OK"
+    replies = simulate(only: [], () => tasks.map(["a", "b"], client => send_piece(client, 0, 39)))
+    expect replies.sorted() == ["ERR offset", "OK 39"]
+    expect send("rig", "STATUS dish") == status_after(39, 2)
   })
 }
 
@@ -38,6 +113,9 @@ test "a bad line closes the connection, and the lines after it aren't run" {
       "CREATE dish 0",
       "CREATE dish 9",
       "CREATE a/b 2",
+      "PIECE dish 0 1048577 0",
+      "PIECE dish -1 1 0",
+      "PIECE dish 0 1 4294967296",
       "x".repeat(2_000),
     ] {
       reply = write_bytes("client-{i}", "{line}\nCREATE dish 2\n", 1s)

@@ -1,9 +1,49 @@
-// One recording's progress.
+// One recording's progress, which is all that's needed to resume its upload.
+import crc
 import server/store
-import ./units { Width }
+import ./rejection { Rejection }
+import ./stream { Decoder, Run }
+import ./units { Instant, Width }
 
-pub type Recording { pub readonly width: Width }
+// A piece is saved in parts of about this many bytes, so that a reader never has to hold more.
+const chunk_size = 64 << 10
+
+// Some bytes of a recording, with their position in it and the CRC-32 that the client gave.
+pub data Piece { offset: Size, checksum: u32, bytes: List<u8> }
+
+// Consecutive frames that are still in time order, and end just before the instant `end`.
+pub data Chunk { end: Instant, runs: List<Run> }
+
+pub type Recording {
+  pub readonly decoder: Decoder,
+  pub readonly received: Size = 0,
+  pub readonly checksum: u32 = 0,  // of all the bytes received
+}
 
 pub Recording is store.Row
 
-pub fn Recording.new(width: Width) -> Recording { Recording { width } }
+pub fn Recording.new(width: Width) -> Recording { Recording { decoder: Decoder(width) } }
+
+// Checks the next piece, and returns the frames that it completes.
+pub fn Recording.accept(edit self, piece: Piece) -> List<Chunk> {
+  claim if fails { identical(self, old self) }
+  claim if succeeds {
+    piece.offset == old @received
+      and piece.checksum == crc.crc32(0, piece.bytes)
+      and @received == old @received + piece.bytes.size
+  }
+
+  if piece.offset != @received { fail Rejection.offset }
+  if piece.checksum != crc.crc32(0, piece.bytes) { fail Rejection.checksum }
+
+  var decoder = @decoder, chunks = List<Chunk>()
+  for part in piece.bytes.chunks(chunk_size) {
+    runs = decoder.feed(part)
+    if not runs.is_empty() { chunks.push(Chunk { end: decoder.complete_until(), runs }) }
+  }
+
+  @decoder = decoder
+  @received += piece.bytes.size
+  @checksum = crc.crc32(@checksum, piece.bytes)
+  chunks
+}

@@ -1,5 +1,7 @@
 // Why a request was rejected. The client gets "ERR" and the case's name.
 pub type Rejection =
-  | missing  // There's no such recording.
-  | exists   // A recording already has that name.
-  | format   // The piece has a run header that makes no sense.
+  | missing   // There's no such recording.
+  | exists    // A recording already has that name.
+  | offset    // The server has a different number of bytes than the client thinks.
+  | checksum  // The bytes don't match their CRC-32.
+  | format    // The piece has a run header that makes no sense.

@@ -2,11 +2,14 @@
 // that memory doesn't grow with the data.
 import server/saved_state
 import server/store
-import ./recording { Recording }
+import ./recording { Chunk, Piece, Recording }
 import ./rejection { Rejection }
-import ./units { Name, Width }
+import ./units { Instant, Name, Width }
 
-pub type State { recordings: store.Table<Name, Recording, store.OnDisk> = store.Table() }
+pub type State {
+  recordings: store.Table<Name, Recording, store.OnDisk> = store.Table(),
+  chunks: store.Table<(Name, Instant), Chunk, store.OnDisk> = store.Table(),
+}
 
 pub State is store.Tables
 
@@ -19,7 +22,22 @@ pub State is saved_state.Stored {
   }
 }
 
+pub fn State.recording(self, name: Name) -> Recording {
+  @recordings.get(name) else fail Rejection.missing
+}
+
+// ## Uploading
+
 pub fn State.create(edit self, name: Name, width: Width) {
   if @recordings.has(name) { fail Rejection.exists }
   @recordings.insert(name, Recording(width))
+}
+
+// Returns the number of bytes that the recording now has.
+pub fn State.add_piece(edit self, name: Name, piece: Piece) -> Size {
+  var recording = @recording(name)
+  for chunk in recording.accept(piece) { @chunks.insert((name, chunk.end), chunk) }
+
+  @recordings.put(name, recording)
+  recording.received
 }

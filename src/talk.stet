@@ -4,9 +4,12 @@ import error
 import net
 import server/listener
 import server/rules
+import server/store
 import ./protocol { Request }
+import ./recording { Piece, Recording }
 import ./rejection { Rejection }
 import ./state { database }
+import ./units { Name }
 
 const max_line_size = 1_024
 
@@ -43,7 +46,19 @@ fn respond(edit connection: listener.Connection, request: Request) {
       database.change(rules.no_caller(), (state, _) => state.create(name, width))
       connection.send("OK\n")
     }
+    :piece(name, offset, size, checksum) => {
+      piece = Piece { offset, checksum, bytes: connection.read_exact(size) }
+      received = database.change(rules.no_caller(), (state, _) => state.add_piece(name, piece))
+      connection.send("OK {received}\n")
+    }
+    :status(name) => connection.send(protocol.status_line(saved_recording(name)))
   }
+
+  connection.flush()  // so that this reply doesn't wait while the next request is saved
+}
+
+fn saved_recording(name: Name) -> Recording {
+  store.read_state(database.state(), state => state.recording(name))
 }
 
 pub fn send_goodbye(socket: net.Conn, reason: listener.EndReason) {
