@@ -43,6 +43,45 @@ fn status_after(received: Int, instants: Int) -> Text {
   "OK 2 {received} {crc.crc32(0, rig.stream()[..received])} {instants}"
 }
 
+fn read_channel(channel: Int, from: Int, to: Int) -> List<u8> {
+  write_bytes("analyst", "READ dish {channel} {from} {to}\n", 10s).bytes()
+}
+
+// The part of a reply that has these samples of the rig's.
+fn samples(channel: Int, start: Int, end: Int) -> List<u8> {
+  var bytes = List<u8>()
+  for instant in start..end {
+    bytes.extend(rig.sample(channel, instant) else panic("it was off"))
+  }
+
+  concat(["DATA {start} {end} {bytes.size} {crc.crc32(0, bytes)}\n", bytes])
+}
+
+test "a channel that was off has a gap, and one that recorded zeros has zeros" {
+  with_server(() => {
+    expect read_channel(0, 0, 12) == "ERR missing\n"
+    expect send("rig", "CREATE dish 2") == "OK"
+    expect send_piece("rig", 0, 126) == "OK 126"
+
+    zeros = [u8(0); 8]
+    expect read_channel(0, 0, 12) == concat(["DATA 0 4 8 1696784233\n", zeros, "GAP 4 12\nOK 12\n"])
+    expect read_channel(1, 2, 11)
+      == concat([samples(1, 2, 4), "GAP 4 9\n", samples(1, 9, 11), "OK 11\n"])
+    expect read_channel(3, 0, 12) == "GAP 0 12\nOK 12\n"
+  })
+}
+
+test "instants that haven't arrived are neither samples nor a gap" {
+  with_server(() => {
+    expect send("rig", "CREATE dish 2") == "OK"
+    expect read_channel(1, 0, 12) == "OK 0\n"
+    expect send_piece("rig", 0, 39) == "OK 39"
+    expect read_channel(1, 0, 12) == concat([samples(1, 0, 2), "OK 2\n"])
+    expect read_channel(3, 0, 12) == "GAP 0 2\nOK 2\n"
+    expect read_channel(1, 5, 12) == "OK 5\n"
+  })
+}
+
 test "a recording's name stays taken after a power failure" {
   with_server(() => {
     expect send("before", "CREATE dish 2") == "OK"
@@ -115,6 +154,9 @@ test "a bad line closes the connection, and the lines after it aren't run" {
       "CREATE a/b 2",
       "PIECE dish 0 1048577 0",
       "PIECE dish -1 1 0",
+      "READ dish 4096 0 1",
+      "READ dish 1 5 4",
+      "READ dish 1 0 9223372036854775808",
       "PIECE dish 0 1 4294967296",
       "x".repeat(2_000),
     ] {

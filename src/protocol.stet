@@ -1,6 +1,8 @@
 // Parses requests and formats replies. README.md describes the protocol.
+import crc
+import ./reading { Part }
 import ./recording { Recording }
-import ./units { Name, Width }
+import ./units { Channel, Instant, Name, Width }
 
 pub const max_piece_size = 1 << 20
 
@@ -10,6 +12,7 @@ pub type Request =
   | create(name: Name, width: Width)
   | piece(name: Name, offset: Size, size: PieceSize, checksum: u32)
   | status(name: Name)
+  | read(name: Name, channel: Channel, from: Instant, to: Instant)
 
 pub fn parse(line: [u8]) -> Request? {
   match (try line.utf8()).words().list() {
@@ -21,6 +24,11 @@ pub fn parse(line: [u8]) -> Request? {
       try u32.of(try number(checksum)),
     )
     ["STATUS", name] => :status(try Name.of(name))
+    ["READ", name, channel, start, end] => {
+      (from, to) = (try Instant.of(try number(start)), try Instant.of(try number(end)))
+      if from > to { return none }
+      :read(try Name.of(name), try Channel.of(try number(channel)), from, to)
+    }
     else => none
   }
 }
@@ -30,4 +38,15 @@ fn number(word: Str) -> Int? { word.parse_digits(10) }
 pub fn status_line(recording: Recording) -> Text {
   Recording { decoder, received, checksum, .. } = recording
   "OK {decoder.width} {received} {checksum} {decoder.complete_until()}\n"
+}
+
+pub fn add_part(edit reply: List<u8>, part: Part) {
+  match part {
+    :gap(start, end) => reply.extend("GAP {start} {end}\n")
+    :samples(stretch) => {
+      checksum = crc.crc32(0, stretch.samples)
+      reply.extend("DATA {stretch.start} {stretch.end} {stretch.samples.size} {checksum}\n")
+      reply.extend(stretch.samples)
+    }
+  }
 }

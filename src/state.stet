@@ -2,9 +2,10 @@
 // that memory doesn't grow with the data.
 import server/saved_state
 import server/store
+import ./blocks { Stretch }
 import ./recording { Chunk, Piece, Recording }
 import ./rejection { Rejection }
-import ./units { Instant, Name, Width }
+import ./units { Channel, Instant, Name, Width }
 
 pub type State {
   recordings: store.Table<Name, Recording, store.OnDisk> = store.Table(),
@@ -14,6 +15,8 @@ pub type State {
 pub State is store.Tables
 
 pub const database = saved_state.Database<State>.new()
+
+pub fn State.new() -> State { State {} }
 
 pub State is saved_state.Stored {
   fn rules(before: State, after: State, edit tx: saved_state.Tx) {
@@ -40,4 +43,24 @@ pub fn State.add_piece(edit self, name: Name, piece: Piece) -> Size {
 
   @recordings.put(name, recording)
   recording.received
+}
+
+// ## Reading
+
+// Returns the channel's first few stretches from `from` up to `to`. There are none only if it has
+// no samples in that whole period.
+pub fn State.first_stretches(
+  self,
+  name: Name,
+  channel: Channel,
+  from: Instant,
+  to: Instant,
+) -> List<Stretch> {
+  for row in @chunks.all().under(name).after((name, from)) {
+    chunk = row.value()
+    found = blocks.clip(chunk.runs.filter_map(run => blocks.stretch_of(run, channel)), from, to)
+    if not found.is_empty() or chunk.end >= to { return found }
+  }
+
+  []
 }

@@ -6,6 +6,7 @@ import server/listener
 import server/rules
 import server/store
 import ./protocol { Request }
+import ./reading { Cursor }
 import ./recording { Piece, Recording }
 import ./rejection { Rejection }
 import ./state { database }
@@ -52,6 +53,11 @@ fn respond(edit connection: listener.Connection, request: Request) {
       connection.send("OK {received}\n")
     }
     :status(name) => connection.send(protocol.status_line(saved_recording(name)))
+    :read(name, channel, from, to) => {
+      cursor =
+        store.read_state(database.state(), state => reading.begin(state, name, channel, from, to))
+      send_channel(edit connection, cursor)
+    }
   }
 
   connection.flush()  // so that this reply doesn't wait while the next request is saved
@@ -59,6 +65,20 @@ fn respond(edit connection: listener.Connection, request: Request) {
 
 fn saved_recording(name: Name) -> Recording {
   store.read_state(database.state(), state => state.recording(name))
+}
+
+fn send_channel(edit connection: listener.Connection, take cursor: Cursor) {
+  while not cursor.is_done() {
+    var reply = List<u8>()
+    for part in store.read_state(database.state(), state => cursor.next_parts(state)) {
+      protocol.add_part(edit reply, part)
+      cursor.move_past(part)
+    }
+
+    connection.send(reply)
+  }
+
+  connection.send("OK {cursor.to}\n")
 }
 
 pub fn send_goodbye(socket: net.Conn, reason: listener.EndReason) {

@@ -1,0 +1,48 @@
+// Reads one channel over a period, a little at a time.
+import ./blocks { Stretch }
+import ./state { State }
+import ./units { Channel, Instant, Name }
+
+pub type Part = samples(Stretch) | gap(start: Instant, end: Instant)
+
+pub fn Part.end(self) -> Instant {
+  match self {
+    :samples(stretch) => stretch.end
+    :gap(_, end) => end
+  }
+}
+
+// What's left of a read. It covers only complete instants, whose samples never change, so each step
+// can use the latest State and a slow client doesn't hold on to an old one.
+pub type Cursor { name: Name, channel: Channel, from: Instant, pub readonly to: Instant }
+
+// Stops short of any instants that haven't arrived, so that they aren't taken for a gap.
+pub fn begin(state: State, name: Name, channel: Channel, from: Instant, to: Instant) -> Cursor {
+  require from <= to
+
+  complete_until = state.recording(name).decoder.complete_until()
+  Cursor { name, channel, from, to: complete_until.clamp(from, to) }
+}
+
+pub fn Cursor.is_done(self) -> Bool { @from >= @to }
+
+// Returns at least one part, and no more than one block's worth.
+pub fn Cursor.next_parts(self, state: State) -> List<Part> {
+  require not @is_done()
+
+  stretches = state.first_stretches(@name, @channel, @from, @to)
+  if stretches.is_empty() { [:gap(@from, @to)] } else { with_gaps(stretches, @from) }
+}
+
+pub fn Cursor.move_past(edit self, part: Part) { @from = part.end() }
+
+fn with_gaps(stretches: [Stretch], from: Instant) -> List<Part> {
+  var parts = List<Part>(), next = from
+  for stretch in stretches {
+    if next < stretch.start { parts.push(:gap(next, stretch.start)) }
+    parts.push(:samples(stretch))
+    next = stretch.end
+  }
+
+  parts
+}

@@ -1,0 +1,65 @@
+// These tests upload to a State, read it back, and compare what they get with the model.
+import crc
+import ./model { DrawnPeriod, Length, PieceSize, Rig }
+import ./recording { Piece }
+import ./units { Width }
+
+// Reads every channel, and expects just the rig's samples and gaps, up to `complete_until`.
+fn expect_reads(state: State, rig: Rig, from: Instant, to: Instant, complete_until: Instant) {
+  for channel in model.drawn_channels {
+    var cursor = begin(state, "dish", Channel(channel), from, to)
+    var found = List<List<u8>?>(), was_gap = false
+    while not cursor.is_done() {
+      for part in cursor.next_parts(state) {
+        match part {
+          :samples(stretch) => {
+            expect from + found.size == stretch.start < stretch.end
+            for sample in stretch.samples.chunks(rig.width) { found.push(sample) }
+          }
+          :gap(start, end) => {
+            expect from + found.size == start < end and not was_gap
+            found.grow_by(end - start, none)
+          }
+        }
+
+        was_gap = part is :gap(_, _)
+        cursor.move_past(part)
+      }
+    }
+
+    expect found == List.filled_by(found.size, i => rig.sample(channel, from + i))
+    expect found.size == max(min(to, complete_until) - from, 0)
+  }
+}
+
+fn upload(edit state: State, name: Name, bytes: [u8]) {
+  offset = state.recording(name).received
+  _ = state.add_piece(name, Piece { offset, checksum: crc.crc32(0, bytes), bytes })
+}
+
+test "after each piece, every channel reads as it was recorded" (
+  width: Width,
+  periods: List<DrawnPeriod>,
+  sizes: List<PieceSize>,
+  from: Length,
+  length: Length,
+) {
+  rig = model.drawn_rig(width, periods.first_items(8))
+  var state = State.new()
+  state.create("dish", width)
+
+  // These sort on either side of it, and none of their samples may turn up in it.
+  for name in ["dis", "dish2"] {
+    state.create(name, 1)
+    upload(edit state, name, model.header_bytes(0, 2, model.drawn_channels) + [9; 8])
+  }
+
+  for piece in model.cut(rig.stream(), sizes) {
+    upload(edit state, "dish", piece)
+    complete_until = state.recording("dish").decoder.complete_until()
+    expect_reads(state, rig, 0, Int.max_value(), complete_until)
+    expect_reads(state, rig, from, from + length, complete_until)
+  }
+
+  expect_reads(state, rig, 0, Int.max_value(), rig.length())
+}
