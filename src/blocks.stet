@@ -33,6 +33,9 @@ pub fn Block.end(self) -> Instant {
   @stretches[@stretches.size - 1].end
 }
 
+// The number of bytes of samples.
+pub fn Block.size(self) -> Int { @stretches.sum(stretch => stretch.samples.size) }
+
 fn Block.add(edit self, take stretch: Stretch) {
   last = @stretches.size - 1
   if last >= 0 and @stretches[last].is_continued_by(stretch) {

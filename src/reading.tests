@@ -1,5 +1,6 @@
 // These tests upload to a State, read it back, and compare what they get with the model.
 import crc
+import ./batch { Limits }
 import ./model { DrawnPeriod, Length, PieceSize, Rig }
 import ./recording { Piece }
 import ./units { Width }
@@ -32,9 +33,9 @@ fn expect_reads(state: State, rig: Rig, from: Instant, to: Instant, complete_unt
   }
 }
 
-fn upload(edit state: State, name: Name, bytes: [u8]) {
+fn upload(edit state: State, name: Name, bytes: [u8], limits: Limits) {
   offset = state.recording(name).received
-  _ = state.add_piece(name, Piece { offset, checksum: crc.crc32(0, bytes), bytes })
+  _ = state.add_piece(name, Piece { offset, checksum: crc.crc32(0, bytes), bytes }, limits)
 }
 
 test "after each piece, every channel reads as it was recorded" (
@@ -43,7 +44,9 @@ test "after each piece, every channel reads as it was recorded" (
   sizes: List<PieceSize>,
   from: Length,
   length: Length,
+  block_limit: u8,
 ) {
+  limits = Limits { block: block_limit }  // so small that reads cross from blocks to chunks
   rig = model.drawn_rig(width, periods.first_items(8))
   var state = State.new()
   state.create("dish", width)
@@ -51,11 +54,11 @@ test "after each piece, every channel reads as it was recorded" (
   // These sort on either side of it, and none of their samples may turn up in it.
   for name in ["dis", "dish2"] {
     state.create(name, 1)
-    upload(edit state, name, model.header_bytes(0, 2, model.drawn_channels) + [9; 8])
+    upload(edit state, name, model.header_bytes(0, 2, model.drawn_channels) + [9; 8], limits)
   }
 
   for piece in model.cut(rig.stream(), sizes) {
-    upload(edit state, "dish", piece)
+    upload(edit state, "dish", piece, limits)
     complete_until = state.recording("dish").decoder.complete_until()
     expect_reads(state, rig, 0, Int.max_value(), complete_until)
     expect_reads(state, rig, from, from + length, complete_until)

@@ -1,6 +1,7 @@
 // One recording's progress, which is all that's needed to resume its upload.
 import crc
 import server/store
+import ./batch { Batch }
 import ./rejection { Rejection }
 import ./stream { Decoder, Run }
 import ./units { Instant, Width }
@@ -14,10 +15,15 @@ pub data Piece { offset: Size, checksum: u32, bytes: List<u8> }
 // Consecutive frames that are still in time order, and end just before the instant `end`.
 pub data Chunk { end: Instant, runs: List<Run> }
 
+// The number of bytes of samples.
+pub fn Chunk.size(self) -> Int { @runs.sum(run => run.frames.size) }
+
 pub type Recording {
   pub readonly decoder: Decoder,
   pub readonly received: Size = 0,
-  pub readonly checksum: u32 = 0,  // of all the bytes received
+  pub readonly checksum: u32 = 0,       // of all the bytes received
+  pub readonly sample_bytes: Size = 0,  // in all the whole frames
+  pub batch: Batch = Batch(),           // the chunks that are waiting to be rearranged
 }
 
 pub Recording is store.Row
@@ -45,5 +51,6 @@ pub fn Recording.accept(edit self, piece: Piece) -> List<Chunk> {
   @decoder = decoder
   @received += piece.bytes.size
   @checksum = crc.crc32(@checksum, piece.bytes)
+  @sample_bytes += chunks.sum(chunk => chunk.size())
   chunks
 }

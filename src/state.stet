@@ -2,14 +2,18 @@
 // that memory doesn't grow with the data.
 import server/saved_state
 import server/store
-import ./blocks { Stretch }
+import ./batch { Batch, Limits }
+import ./blocks { Block, Stretch }
 import ./recording { Chunk, Piece, Recording }
 import ./rejection { Rejection }
 import ./units { Channel, Instant, Name, Width }
 
+// A whole frame's samples are in a chunk at first, and later in blocks. Both are keyed by the
+// instant where they end, so the row that covers an instant is the first one after it.
 pub type State {
   recordings: store.Table<Name, Recording, store.OnDisk> = store.Table(),
   chunks: store.Table<(Name, Instant), Chunk, store.OnDisk> = store.Table(),
+  blocks: store.Table<(Name, Channel, Instant), Block, store.OnDisk> = store.Table(),
 }
 
 pub State is store.Tables
@@ -22,6 +26,14 @@ pub State is saved_state.Stored {
   fn rules(before: State, after: State, edit tx: saved_state.Tx) {
     is_kept = after.recordings.all_changes(before.recordings, (_, _, later) => later is not none)
     tx.guard_rule("a recording is never removed", is_kept)
+
+    blocks_are_fixed = after.blocks.all_old_rows(before.blocks, _ => false)
+    tx.guard_rule("a block is never changed or removed", blocks_are_fixed)
+
+    decoded = after.recordings.total_change(before.recordings, recording => recording.sample_bytes)
+    stored = after.chunks.total_change(before.chunks, chunk => chunk.size())
+      + after.blocks.total_change(before.blocks, block => block.size())
+    tx.guard_rule("as many samples are stored as were decoded", stored == decoded)
   }
 }
 
@@ -37,12 +49,30 @@ pub fn State.create(edit self, name: Name, width: Width) {
 }
 
 // Returns the number of bytes that the recording now has.
-pub fn State.add_piece(edit self, name: Name, piece: Piece) -> Size {
+pub fn State.add_piece(edit self, name: Name, piece: Piece, limits: Limits = Limits {}) -> Size {
   var recording = @recording(name)
-  for chunk in recording.accept(piece) { @chunks.insert((name, chunk.end), chunk) }
+  for chunk in recording.accept(piece) {
+    recording.batch.add_chunk(chunk.runs)
+    @chunks.insert((name, chunk.end), chunk)
+    if recording.batch.is_full(limits) {
+      @rearrange(name)
+      recording.batch = Batch()
+    }
+  }
 
   @recordings.put(name, recording)
   recording.received
+}
+
+// Replaces all of a recording's chunks with one block for each channel that they have.
+fn State.rearrange(edit self, name: Name) {
+  var by_channel = Map<Channel, Block>()
+  for row in @chunks.all().under(name) {
+    for run in row.value().runs { blocks.add_run(edit by_channel, run) }
+  }
+
+  for channel, block in by_channel { @blocks.insert((name, channel, block.end()), block) }
+  for key in @chunks.all().under(name).keys() { @chunks.remove(key) }
 }
 
 // ## Reading
@@ -56,6 +86,9 @@ pub fn State.first_stretches(
   from: Instant,
   to: Instant,
 ) -> List<Stretch> {
+  var later_blocks = @blocks.all().under((name, channel)).after((name, channel, from))
+  if later_blocks.next() is some(row) { return blocks.clip(row.value().stretches, from, to) }
+
   for row in @chunks.all().under(name).after((name, from)) {
     chunk = row.value()
     found = blocks.clip(chunk.runs.filter_map(run => blocks.stretch_of(run, channel)), from, to)

@@ -1,0 +1,68 @@
+import crc
+import ./model { Period, Rig }
+
+fn state_with(rig: Rig, piece_size: Int) -> State {
+  var state = State.new(), offset: Size = 0
+  state.create("dish", rig.width)
+  stream = rig.stream()
+  for bytes in stream.chunks(piece_size) {
+    offset = state.add_piece("dish", Piece { offset, checksum: crc.crc32(0, bytes), bytes })
+  }
+
+  state
+}
+
+fn steady_rig(channel_count: Int, length: Int) -> Rig {
+  Rig { width: 8, periods: [Period { length, channels: List.filled_by(channel_count, i => i) }] }
+}
+
+test "every 4 MiB or so becomes a block for each channel, while the upload goes on" {
+  state = state_with(steady_rig(512, 1_280), 1 << 20)
+  expect state.blocks.size() == 512
+  expect state.blocks.all().values().all(block => block.stretches.size == 1)
+  expect state.chunks.size() == 81 - 63  // With their overhead, 63 chunks fill a batch.
+}
+
+test "blocks stay small when there's only one channel" {
+  sizes =
+    state_with(steady_rig(1, 100_000), 1 << 20).blocks.all().values().map(block => block.size())
+  expect sizes.size > 0 and sizes.all(size => size <= 128 << 10)
+}
+
+test "tiny pieces don't pile up as chunks" {
+  expect state_with(steady_rig(1, 4_000), 8).chunks.size() < 1_000
+}
+
+test "a channel that keeps going off doesn't pile up stretches" {
+  periods = List.filled_by(6_000, i => Period { length: 1, channels: [i % 2] })
+  counts = state_with(Rig { width: 1, periods }, 1_000).blocks
+    .all()
+    .values()
+    .map(block => block.stretches.size)
+  expect counts.size > 0 and counts.all(count => count <= 1_024)
+}
+
+// ## The rules, broken on purpose
+
+// Starts from a recording that has one block and one chunk.
+fn is_allowed(make_edit: fn(edit State) fails Rejection) -> Bool {
+  before = state_with(steady_rig(1, 9_000), 34_000)
+  var after = copy before, tx = saved_state.fake_tx("", Moment.epoch())
+  make_edit(edit after)
+  saved_state.run_rules(before, after, edit tx)
+  tx.broken_rule is none
+}
+
+test "samples may move from chunks to blocks, but can't be dropped or doubled" {
+  expect is_allowed(state => state.rearrange("dish"))
+  expect not is_allowed(state => state.chunks.remove(state.chunks.all().keys()[0]))
+  expect not is_allowed(state => state.blocks.put(("dish", 9, 9), state.blocks.all().values()[0]))
+}
+
+test "a block can't be changed" {
+  expect not is_allowed(state => {
+    _ = state.blocks.update(state.blocks.all().keys()[0], block => {
+      block.stretches[0].samples[0] = 1
+    })
+  })
+}
