@@ -1,7 +1,7 @@
 // These tests run the real main on a simulated network, disk and clock.
 import crc
 import tasks
-import server/scenarios { checkpoint, power_loss, send_sigterm, start, write_bytes }
+import server/scenarios { checkpoint, power_loss, send_sigterm, set_disk_fault, start, write_bytes }
 import ./model { Period, Rig }
 
 with scenarios
@@ -39,8 +39,12 @@ fn send_piece(connection: Str, from: Int, to: Int) -> Text {
   send_bytes(connection, piece_request("dish", from, rig.stream()[from..to]))
 }
 
+fn finish_at(connection: Str, size: Int) -> Text {
+  send(connection, "FINISH dish {size} {crc.crc32(0, rig.stream()[..size])}")
+}
+
 fn status_after(received: Int, instants: Int) -> Text {
-  "OK 2 {received} {crc.crc32(0, rig.stream()[..received])} {instants}"
+  "OK 2 {received} {crc.crc32(0, rig.stream()[..received])} {instants} open"
 }
 
 fn read_channel(channel: Int, from: Int, to: Int) -> List<u8> {
@@ -141,6 +145,63 @@ test "when two connections send the same piece at once, it's taken once" {
     replies = simulate(only: [], () => tasks.map(["a", "b"], client => send_piece(client, 0, 39)))
     expect replies.sorted() == ["ERR offset", "OK 39"]
     expect send("rig", "STATUS dish") == status_after(39, 2)
+  })
+}
+
+test "a recording is finished only if it's whole, and then takes no more" {
+  with_server(() => {
+    expect send("rig", "CREATE dish 2") == "OK"
+    for (from, to) in [(0, 36), (36, 55)] {
+      expect send_piece("rig", from, to) == "OK {to}"
+      expect finish_at("rig", to) == "ERR partial"
+    }
+
+    expect send_piece("rig", 55, 74) == "OK 74"
+    expect finish_at("rig", 126) == "ERR offset"
+    expect send("rig", "FINISH dish 74 1") == "ERR checksum"
+    for _ in 0..2 { expect finish_at("rig", 74) == "OK" }
+
+    expect send_piece("rig", 74, 126) == "ERR finished"
+    expect send("rig", "STATUS dish") == status_after(74, 7).replace("open", "finished")
+  })
+}
+
+// This runs many times, each with a different fault inside `simulate`: a crash, a power loss, a
+// full disk or a failed sync, at each write and sync in turn. FINISH rearranges the samples.
+test "whatever fails, acknowledged pieces are kept and the upload can be completed" {
+  set_time_limit(120s)
+  with_server(() => {
+    expect send("rig", "CREATE dish 2") == "OK"
+    expect send_piece("rig", 0, 39) == "OK 39"
+    (piece_reply, finish_reply) =
+      simulate(() => (send_piece("rig", 39, 126), finish_at("rig", 126)))
+
+    power_loss()
+    start([])
+    status = send("resumed", "STATUS dish")
+    if finish_reply == "OK" { expect status.ends_with("finished") }
+    if status == status_after(39, 2) {
+      expect piece_reply != "OK 126"
+      expect send_piece("resumed", 39, 126) == "OK 126"
+    }
+
+    expect finish_at("resumed", 126) == "OK"
+    expect read_channel(1, 0, 12)
+      == concat([samples(1, 0, 4), "GAP 4 9\n", samples(1, 9, 12), "OK 12\n"])
+    expect read_channel(2, 0, 12)
+      == concat([samples(2, 0, 7), "GAP 7 9\n", samples(2, 9, 12), "OK 12\n"])
+  })
+}
+
+test "a piece that can't be saved is neither acknowledged nor served" {
+  with_server(() => {
+    expect send("rig", "CREATE dish 2") == "OK"
+    set_disk_fault(:full)
+    expect send_piece("rig", 0, 39) == "ERR down"
+    expect read_channel(1, 0, 12) == "OK 0\n"
+
+    set_disk_fault(:ok)
+    expect send_piece("resumed", 0, 39) == "OK 39"
   })
 }
 

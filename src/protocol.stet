@@ -11,6 +11,7 @@ pub type PieceSize = Int where 0 <= it <= max_piece_size
 pub type Request =
   | create(name: Name, width: Width)
   | piece(name: Name, offset: Size, size: PieceSize, checksum: u32)
+  | finish(name: Name, size: Size, checksum: u32)
   | status(name: Name)
   | read(name: Name, channel: Channel, from: Instant, to: Instant)
 
@@ -23,6 +24,8 @@ pub fn parse(line: [u8]) -> Request? {
       try PieceSize.of(try number(size)),
       try u32.of(try number(checksum)),
     )
+    ["FINISH", name, size, checksum] =>
+      :finish(try Name.of(name), try Size.of(try number(size)), try u32.of(try number(checksum)))
     ["STATUS", name] => :status(try Name.of(name))
     ["READ", name, channel, start, end] => {
       (from, to) = (try Instant.of(try number(start)), try Instant.of(try number(end)))
@@ -37,7 +40,8 @@ fn number(word: Str) -> Int? { word.parse_digits(10) }
 
 pub fn status_line(recording: Recording) -> Text {
   Recording { decoder, received, checksum, .. } = recording
-  "OK {decoder.width} {received} {checksum} {decoder.complete_until()}\n"
+  phase = if recording.is_finished { "finished" } else { "open" }
+  "OK {decoder.width} {received} {checksum} {decoder.complete_until()} {phase}\n"
 }
 
 pub fn add_part(edit reply: List<u8>, part: Part) {

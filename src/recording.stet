@@ -23,7 +23,8 @@ pub type Recording {
   pub readonly received: Size = 0,
   pub readonly checksum: u32 = 0,       // of all the bytes received
   pub readonly sample_bytes: Size = 0,  // in all the whole frames
-  pub batch: Batch = Batch(),           // the chunks that are waiting to be rearranged
+  pub readonly is_finished: Bool = false,
+  pub batch: Batch = Batch(),  // the chunks that are waiting to be rearranged
 }
 
 pub Recording is store.Row
@@ -34,11 +35,13 @@ pub fn Recording.new(width: Width) -> Recording { Recording { decoder: Decoder(w
 pub fn Recording.accept(edit self, piece: Piece) -> List<Chunk> {
   claim if fails { identical(self, old self) }
   claim if succeeds {
-    piece.offset == old @received
+    not old @is_finished
+      and piece.offset == old @received
       and piece.checksum == crc.crc32(0, piece.bytes)
       and @received == old @received + piece.bytes.size
   }
 
+  if @is_finished { fail Rejection.finished }
   if piece.offset != @received { fail Rejection.offset }
   if piece.checksum != crc.crc32(0, piece.bytes) { fail Rejection.checksum }
 
@@ -53,4 +56,23 @@ pub fn Recording.accept(edit self, piece: Piece) -> List<Chunk> {
   @checksum = crc.crc32(@checksum, piece.bytes)
   @sample_bytes += chunks.sum(chunk => chunk.size())
   chunks
+}
+
+// Ends the upload, if the client agrees on the size and the CRC-32 of the whole recording.
+pub fn Recording.finish(edit self, size: Size, checksum: u32) {
+  claim succeeds == (size == @received and checksum == @checksum and @decoder.is_between_runs())
+  claim @is_finished == (succeeds or old @is_finished)
+
+  if size != @received { fail Rejection.offset }
+  if checksum != @checksum { fail Rejection.checksum }
+  if not @decoder.is_between_runs() { fail Rejection.partial }
+  @is_finished = true
+}
+
+// Returns whether nothing that the earlier version had acknowledged has been taken back.
+pub fn Recording.continues(self, earlier: Recording) -> Bool {
+  @decoder.width == earlier.decoder.width
+    and @decoder.complete_until() >= earlier.decoder.complete_until()
+    and @received >= earlier.received
+    and (not earlier.is_finished or (@is_finished and @received == earlier.received))
 }

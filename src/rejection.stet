@@ -5,3 +5,5 @@ pub type Rejection =
   | offset    // The server has a different number of bytes than the client thinks.
   | checksum  // The bytes don't match their CRC-32.
   | format    // The piece has a run header that makes no sense.
+  | partial   // The recording can't be finished in the middle of a run.
+  | finished  // The recording takes no more pieces.

@@ -24,8 +24,12 @@ pub fn State.new() -> State { State {} }
 
 pub State is saved_state.Stored {
   fn rules(before: State, after: State, edit tx: saved_state.Tx) {
-    is_kept = after.recordings.all_changes(before.recordings, (_, _, later) => later is not none)
-    tx.guard_rule("a recording is never removed", is_kept)
+    progress_is_kept = after.recordings.all_changes(before.recordings, (_, old_row, new_row) => {
+      earlier = old_row else return true
+      new_row is some(later) and later.continues(earlier)
+    })
+
+    tx.guard_rule("a recording's progress is never taken back", progress_is_kept)
 
     blocks_are_fixed = after.blocks.all_old_rows(before.blocks, _ => false)
     tx.guard_rule("a block is never changed or removed", blocks_are_fixed)
@@ -54,18 +58,22 @@ pub fn State.add_piece(edit self, name: Name, piece: Piece, limits: Limits = Lim
   for chunk in recording.accept(piece) {
     recording.batch.add_chunk(chunk.runs)
     @chunks.insert((name, chunk.end), chunk)
-    if recording.batch.is_full(limits) {
-      @rearrange(name)
-      recording.batch = Batch()
-    }
+    if recording.batch.is_full(limits) { @rearrange(name, edit recording) }
   }
 
   @recordings.put(name, recording)
   recording.received
 }
 
+pub fn State.finish(edit self, name: Name, size: Size, checksum: u32) {
+  var recording = @recording(name)
+  recording.finish(size, checksum)
+  @rearrange(name, edit recording)
+  @recordings.put(name, recording)
+}
+
 // Replaces all of a recording's chunks with one block for each channel that they have.
-fn State.rearrange(edit self, name: Name) {
+fn State.rearrange(edit self, name: Name, edit recording: Recording) {
   var by_channel = Map<Channel, Block>()
   for row in @chunks.all().under(name) {
     for run in row.value().runs { blocks.add_run(edit by_channel, run) }
@@ -73,6 +81,8 @@ fn State.rearrange(edit self, name: Name) {
 
   for channel, block in by_channel { @blocks.insert((name, channel, block.end()), block) }
   for key in @chunks.all().under(name).keys() { @chunks.remove(key) }
+
+  recording.batch = Batch()
 }
 
 // ## Reading

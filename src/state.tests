@@ -12,6 +12,11 @@ fn state_with(rig: Rig, piece_size: Int) -> State {
   state
 }
 
+fn finish_dish(edit state: State) {
+  recording = state.recording("dish")
+  state.finish("dish", recording.received, recording.checksum)
+}
+
 fn steady_rig(channel_count: Int, length: Int) -> Rig {
   Rig { width: 8, periods: [Period { length, channels: List.filled_by(channel_count, i => i) }] }
 }
@@ -21,6 +26,12 @@ test "every 4 MiB or so becomes a block for each channel, while the upload goes 
   expect state.blocks.size() == 512
   expect state.blocks.all().values().all(block => block.stretches.size == 1)
   expect state.chunks.size() == 81 - 63  // With their overhead, 63 chunks fill a batch.
+}
+
+test "finishing rearranges what's left" {
+  var state = state_with(steady_rig(3, 10), 100)
+  finish_dish(edit state)
+  expect state.blocks.size() == 3 and state.chunks.size() == 0
 }
 
 test "blocks stay small when there's only one channel" {
@@ -54,7 +65,7 @@ fn is_allowed(make_edit: fn(edit State) fails Rejection) -> Bool {
 }
 
 test "samples may move from chunks to blocks, but can't be dropped or doubled" {
-  expect is_allowed(state => state.rearrange("dish"))
+  expect is_allowed(state => finish_dish(edit state))
   expect not is_allowed(state => state.chunks.remove(state.chunks.all().keys()[0]))
   expect not is_allowed(state => state.blocks.put(("dish", 9, 9), state.blocks.all().values()[0]))
 }
@@ -65,4 +76,17 @@ test "a block can't be changed" {
       block.stretches[0].samples[0] = 1
     })
   })
+}
+
+test "acknowledged bytes can't be taken back, even if they hold no samples" {
+  before = state_with(steady_rig(0, 5), 100)
+  var after = copy before, tx = saved_state.fake_tx("", Moment.epoch())
+  if each(true, false) {
+    after.recordings.remove("dish")
+  } else {
+    after.recordings.put("dish", Recording(8))
+  }
+
+  saved_state.run_rules(before, after, edit tx)
+  expect tx.broken_rule is not none
 }

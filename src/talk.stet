@@ -52,6 +52,10 @@ fn respond(edit connection: listener.Connection, request: Request) {
       received = database.change(rules.no_caller(), (state, _) => state.add_piece(name, piece))
       connection.send("OK {received}\n")
     }
+    :finish(name, size, checksum) => {
+      database.change(rules.no_caller(), (state, _) => state.finish(name, size, checksum))
+      connection.send("OK\n")
+    }
     :status(name) => connection.send(protocol.status_line(saved_recording(name)))
     :read(name, channel, from, to) => {
       cursor =
