@@ -205,6 +205,19 @@ test "a piece that can't be saved is neither acknowledged nor served" {
   })
 }
 
+test "an analyst can find the recordings, and the channels that have samples" {
+  with_server(() => {
+    expect send("analyst", "LIST") == "OK"
+    for name in ["well", "dish"] { expect send("rig", "CREATE {name} 2") == "OK" }
+    expect send("analyst", "LIST") == "OK dish well"
+    expect send("analyst", "LIST dish") == "OK well"
+
+    expect send_piece("rig", 0, 126) == "OK 126"
+    expect send("analyst", "CHANNELS dish") == "OK 0 1 2"
+    expect send("analyst", "CHANNELS well") == "OK"
+  })
+}
+
 test "a bad line closes the connection, and the lines after it aren't run" {
   with_server(() => {
     for i, line in [

@@ -13,6 +13,8 @@ pub type Request =
   | piece(name: Name, offset: Size, size: PieceSize, checksum: u32)
   | finish(name: Name, size: Size, checksum: u32)
   | status(name: Name)
+  | list(after: Name?)
+  | channels(name: Name)
   | read(name: Name, channel: Channel, from: Instant, to: Instant)
 
 pub fn parse(line: [u8]) -> Request? {
@@ -27,6 +29,9 @@ pub fn parse(line: [u8]) -> Request? {
     ["FINISH", name, size, checksum] =>
       :finish(try Name.of(name), try Size.of(try number(size)), try u32.of(try number(checksum)))
     ["STATUS", name] => :status(try Name.of(name))
+    ["LIST"] => :list(none)
+    ["LIST", after] => :list(some(try Name.of(after)))
+    ["CHANNELS", name] => :channels(try Name.of(name))
     ["READ", name, channel, start, end] => {
       (from, to) = (try Instant.of(try number(start)), try Instant.of(try number(end)))
       if from > to { return none }
@@ -43,6 +48,8 @@ pub fn status_line(recording: Recording) -> Text {
   phase = if recording.is_finished { "finished" } else { "open" }
   "OK {decoder.width} {received} {checksum} {decoder.complete_until()} {phase}\n"
 }
+
+pub fn list_line<T: Shown>(items: [T]) -> Text { "OK{items.map(item => " {item}").join("")}\n" }
 
 pub fn add_part(edit reply: List<u8>, part: Part) {
   match part {

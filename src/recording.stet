@@ -4,7 +4,7 @@ import server/store
 import ./batch { Batch }
 import ./rejection { Rejection }
 import ./stream { Decoder, Run }
-import ./units { Instant, Width }
+import ./units { Channel, Instant, Width }
 
 // A piece is saved in parts of about this many bytes, so that a reader never has to hold more.
 const chunk_size = 64 << 10
@@ -21,8 +21,9 @@ pub fn Chunk.size(self) -> Int { @runs.sum(run => run.frames.size) }
 pub type Recording {
   pub readonly decoder: Decoder,
   pub readonly received: Size = 0,
-  pub readonly checksum: u32 = 0,       // of all the bytes received
-  pub readonly sample_bytes: Size = 0,  // in all the whole frames
+  pub readonly checksum: u32 = 0,               // of all the bytes received
+  pub readonly sample_bytes: Size = 0,          // in all the whole frames
+  pub readonly channels: Set<Channel> = Set(),  // those that have any samples
   pub readonly is_finished: Bool = false,
   pub batch: Batch = Batch(),  // the chunks that are waiting to be rearranged
 }
@@ -55,6 +56,10 @@ pub fn Recording.accept(edit self, piece: Piece) -> List<Chunk> {
   @received += piece.bytes.size
   @checksum = crc.crc32(@checksum, piece.bytes)
   @sample_bytes += chunks.sum(chunk => chunk.size())
+  for chunk in chunks {
+    for run in chunk.runs { @channels.extend(run.header.channels) }
+  }
+
   chunks
 }
 

@@ -8,6 +8,8 @@ import ./recording { Chunk, Piece, Recording }
 import ./rejection { Rejection }
 import ./units { Channel, Instant, Name, Width }
 
+const names_per_page = 100
+
 // A whole frame's samples are in a chunk at first, and later in blocks. Both are keyed by the
 // instant where they end, so the row that covers an instant is the first one after it.
 pub type State {
@@ -86,6 +88,10 @@ fn State.rearrange(edit self, name: Name, edit recording: Recording) {
 }
 
 // ## Reading
+
+pub fn State.names_after(self, last: Name?) -> List<Name> {
+  @recordings.all().after(last).limit(names_per_page).keys()
+}
 
 // Returns the channel's first few stretches from `from` up to `to`. There are none only if it has
 // no samples in that whole period.

@@ -53,6 +53,13 @@ test "a channel that keeps going off doesn't pile up stretches" {
   expect counts.size > 0 and counts.all(count => count <= 1_024)
 }
 
+test "recordings are listed 100 at a time" {
+  var state = State.new()
+  for number in 100..=200 { state.create("{number}", 2) }
+  expect state.names_after(none).size == 100
+  expect state.names_after("199") == ["200"]
+}
+
 // ## The rules, broken on purpose
 
 // Starts from a recording that has one block and one chunk.

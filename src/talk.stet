@@ -57,6 +57,14 @@ fn respond(edit connection: listener.Connection, request: Request) {
       connection.send("OK\n")
     }
     :status(name) => connection.send(protocol.status_line(saved_recording(name)))
+    :list(after) => {
+      names = store.read_state(database.state(), state => state.names_after(after))
+      connection.send(protocol.list_line(names))
+    }
+    :channels(name) => {
+      channels = saved_recording(name).channels.keys().sorted()
+      connection.send(protocol.list_line(channels))
+    }
     :read(name, channel, from, to) => {
       cursor =
         store.read_state(database.state(), state => reading.begin(state, name, channel, from, to))
