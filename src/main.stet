@@ -9,6 +9,7 @@ import tasks
 import server/listener
 import server/saved_state
 import server/saved_state_disk
+import ./access
 import ./state { database }
 import ./talk
 
@@ -20,13 +21,13 @@ data Options is cli.Cli {
 // Nothing is ever deleted, so rewriting the whole store to erase old rows would be wasted work.
 const store_options: saved_state.Options = saved_state.Options { erase_within: forever }
 
-fn run_listener(address: net.Address) {
+fn run_listener(address: net.Address, tokens: access.Tokens) {
   has_listened = listener.serve(
     address.host,
     address.port,
     talk.options,
     port => Console.line("listening on {address.line_with_port(port)}"),
-    connection => talk.handle_connection(edit connection),
+    connection => talk.handle_connection(edit connection, tokens),
     talk.send_goodbye,
   )
   if not has_listened { tasks.quit(1) }
@@ -37,8 +38,9 @@ fn run_listener(address: net.Address) {
 fn main() {
   system.private_file_modes()  // so that this machine's other users can't read what it saves
   options = cli.read<Options>("sideways")
+  tokens = access.tokens_from_env()
   data: Path = options.data?.path() else "data"
   with saved_state.Store = saved_state_disk.open_in(database, data, store_options) {
-    database.upkeep().run(() => run_listener(options.listen))
+    database.upkeep().run(() => run_listener(options.listen, tokens))
   }
 }

@@ -6,14 +6,31 @@ import ./model { Period, Rig }
 
 with scenarios
 
+const uploader_token = "uploader-0123456789"
+const analyst_token = "analyst-0123456789"
+
 fn with_server(scenario: fn()) {
-  scenarios.run(main, settings: ["--listen", "127.0.0.1:8090"], scenario)
+  scenarios.run(
+    main,
+    settings: [
+      "--listen",
+      "127.0.0.1:8090",
+      "UPLOADERS=rig:{uploader_token}",
+      "ANALYSTS=ann:{analyst_token}",
+    ],
+    scenario,
+  )
 }
 
-// Sends a request on the named connection, which stays open. Returns the reply, which is empty if
-// there wasn't one.
+// Signs in and sends a request on the named connection, which stays open. Returns the reply, which
+// is empty if there wasn't one.
+fn exchange(connection: Str, token: Str, request: [u8]) -> scenarios.Reply {
+  _ = write_bytes(connection, "AUTH {token}\n", 10s)
+  write_bytes(connection, request, 10s)
+}
+
 fn send_bytes(connection: Str, request: [u8]) -> Text {
-  write_bytes(connection, request, 10s).bytes().utf8_lossy().trim_end()
+  exchange(connection, uploader_token, request).bytes().utf8_lossy().trim_end()
 }
 
 fn send(connection: Str, line: Str) -> Text { send_bytes(connection, "{line}\n") }
@@ -48,7 +65,7 @@ fn status_after(received: Int, instants: Int) -> Text {
 }
 
 fn read_channel(channel: Int, from: Int, to: Int) -> List<u8> {
-  write_bytes("analyst", "READ dish {channel} {from} {to}\n", 10s).bytes()
+  exchange("analyst", analyst_token, "READ dish {channel} {from} {to}\n").bytes()
 }
 
 // The part of a reply that has these samples of the rig's.
@@ -218,6 +235,21 @@ test "an analyst can find the recordings, and the channels that have samples" {
   })
 }
 
+test "a stranger can do nothing, and an analyst can only read" {
+  with_server(() => {
+    expect send("rig", "CREATE dish 2") == "OK"
+    reads: List<Text> = ["LIST", "STATUS dish", "CHANNELS dish", "READ dish 0 0 1"]
+    writes: List<Text> = ["CREATE well 2", "PIECE dish 0 0 0", "FINISH dish 0 0"]
+    for line in reads + writes + ["AUTH guess"] {
+      refusal = write_bytes("stranger: {line}", "{line}\n", 1s)
+      expect refusal.bytes() == "ERR denied\n" and refusal.is_closed()
+
+      reply = exchange("analyst: {line}", analyst_token, "{line}\n").bytes()
+      expect if reads.has(line) { reply.starts_with("OK") } else { reply == "ERR denied\n" }
+    }
+  })
+}
+
 test "a bad line closes the connection, and the lines after it aren't run" {
   with_server(() => {
     for i, line in [
@@ -234,7 +266,7 @@ test "a bad line closes the connection, and the lines after it aren't run" {
       "PIECE dish 0 1 4294967296",
       "x".repeat(2_000),
     ] {
-      reply = write_bytes("client-{i}", "{line}\nCREATE dish 2\n", 1s)
+      reply = exchange("client-{i}", uploader_token, "{line}\nCREATE dish 2\n")
       expect reply.bytes() == "ERR syntax\n"
       expect reply.is_closed()
     }

@@ -9,6 +9,7 @@ pub const max_piece_size = 1 << 20
 pub type PieceSize = Int where 0 <= it <= max_piece_size
 
 pub type Request =
+  | auth(token: Text)
   | create(name: Name, width: Width)
   | piece(name: Name, offset: Size, size: PieceSize, checksum: u32)
   | finish(name: Name, size: Size, checksum: u32)
@@ -19,6 +20,7 @@ pub type Request =
 
 pub fn parse(line: [u8]) -> Request? {
   match (try line.utf8()).words().list() {
+    ["AUTH", token] => :auth(token)
     ["CREATE", name, width] => :create(try Name.of(name), try Width.of(try number(width)))
     ["PIECE", name, offset, size, checksum] => :piece(
       try Name.of(name),

@@ -5,6 +5,7 @@ import net
 import server/listener
 import server/rules
 import server/store
+import ./access { Role, Tokens }
 import ./protocol { Request }
 import ./reading { Cursor }
 import ./recording { Piece, Recording }
@@ -21,13 +22,17 @@ pub const options: listener.Options = listener.Options {
   shutdown_timeout: 8s,
 }
 
-pub fn handle_connection(edit connection: listener.Connection) {
+pub fn handle_connection(edit connection: listener.Connection, tokens: Tokens) {
+  var role = Role.stranger
   loop {
     connection.mark_idle()
     line = connection.read_line(max_line_size)
 
     // After a bad line there's no telling where the next request begins, so the connection ends.
     request = protocol.parse(line) else return connection.send("ERR syntax\n")
+    if request is :auth(token) { role = tokens.role_of(connection.socket, token) }
+    if not role.allows(request) { return connection.send("ERR denied\n") }
+
     respond(edit connection, request) catch e {
       match e {
         Rejection(reason) => connection.send("ERR {reason.name}\n")
@@ -43,6 +48,7 @@ pub fn handle_connection(edit connection: listener.Connection) {
 
 fn respond(edit connection: listener.Connection, request: Request) {
   match request {
+    :auth(_) => connection.send("OK\n")
     :create(name, width) => {
       database.change(rules.no_caller(), (state, _) => state.create(name, width))
       connection.send("OK\n")
