@@ -1,0 +1,72 @@
+"""A small client for the server. README.md describes the protocol and has an example."""
+import socket
+import struct
+import zlib
+
+MAX_PIECE_SIZE = 1 << 20
+
+
+class Refused(Exception):
+    """The server answered ERR."""
+
+
+def run_header(start, end, channels):
+    return struct.pack(f"<QQH{len(channels)}H", start, end, len(channels), *channels)
+
+
+class Client:
+    def __init__(self, host, port, token):
+        self.socket = socket.create_connection((host, port))
+        self.replies = self.socket.makefile("rb")
+        self.call(f"AUTH {token}")
+
+    def call(self, line, body=b""):
+        """Sends a request, and returns the words after its OK."""
+        self.send(line, body)
+        return self._read_words()[1:]
+
+    def send(self, line, body=b""):
+        self.socket.sendall(line.encode() + b"\n" + body)
+
+    def send_piece(self, name, offset, piece):
+        """Returns the offset of the next piece."""
+        return int(self.call(f"PIECE {name} {offset} {len(piece)} {zlib.crc32(piece)}", piece)[0])
+
+    def upload(self, name, width, file, piece_size=MAX_PIECE_SIZE):
+        """Uploads and finishes a recording. After an interruption, call it again to resume."""
+        try:
+            self.call(f"CREATE {name} {width}")
+        except Refused as refusal:
+            if refusal.args != ("exists",):
+                raise
+
+        saved_width, received, saved_checksum = map(int, self.call(f"STATUS {name}")[:3])
+        offset = checksum = 0
+        while piece := file.read(min(MAX_PIECE_SIZE, received - offset)):
+            offset, checksum = offset + len(piece), zlib.crc32(piece, checksum)
+        if (width, offset, checksum) != (saved_width, received, saved_checksum):
+            raise ValueError(f"the server has a different recording named {name}")
+
+        while piece := file.read(piece_size):
+            offset, checksum = self.send_piece(name, offset, piece), zlib.crc32(piece, checksum)
+        self.call(f"FINISH {name} {offset} {checksum}")
+
+    def read(self, name, channel, start, end):
+        """Yields (start, end, samples) for each complete part. A gap's samples are None."""
+        self.send(f"READ {name} {channel} {start} {end}")
+        while (words := self._read_words())[0] != "OK":
+            samples = None
+            if words[0] == "DATA":
+                samples = self.replies.read(int(words[3]))
+                if zlib.crc32(samples) != int(words[4]):
+                    raise ConnectionError("the samples were damaged or cut short")
+            yield int(words[1]), int(words[2]), samples
+
+    def _read_words(self):
+        line = self.replies.readline()
+        if not line.endswith(b"\n"):
+            raise ConnectionError("the server closed the connection")
+        words = line.decode().split()
+        if words[0] == "ERR":
+            raise Refused(words[1])
+        return words

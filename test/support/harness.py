@@ -1,0 +1,27 @@
+"""Runs the built server, whose path is in PROGRAM, on the port in PORT."""
+import contextlib
+import os
+import pathlib
+import subprocess
+import sys
+
+sys.path.insert(0, str(pathlib.Path(__file__).resolve().parents[2] / "client"))
+import sideways
+
+TOKEN = "0123456789abcdef0123"
+
+
+@contextlib.contextmanager
+def running_server(*flags):
+    command = [os.environ["PROGRAM"], "--listen", f"127.0.0.1:{os.environ['PORT']}", *flags]
+    settings = {**os.environ, "UPLOADERS": f"rig:{TOKEN}", "BACKUP_SENT": "none"}
+    with subprocess.Popen(command, env=settings, stdout=subprocess.PIPE) as server:
+        try:
+            assert server.stdout.readline().startswith(b"listening"), "the server didn't start"
+            yield server
+        finally:
+            server.kill()
+
+
+def connect():
+    return sideways.Client("127.0.0.1", int(os.environ["PORT"]), TOKEN)
