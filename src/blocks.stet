@@ -1,4 +1,5 @@
 // Turns frames, which are ordered by time, into blocks, which each hold one channel.
+import server/store
 import ./stream { Run }
 import ./units { Channel, Instant, Width }
 
@@ -7,12 +8,18 @@ pub data Stretch { start: Instant, end: Instant, width: Width, samples: List<u8>
   where start <= end and samples.size == (i128(end) - start) * width
 
 // Some stretches of one channel, in order. It was off between them, and nothing is stored for that.
-pub data Block { stretches: List<Stretch> = [] }
+// They share one list of samples, because a list for each takes too much memory when they're short.
+pub type Block { width: Width, spans: List<Span> = [], samples: List<u8> = [] }
+
+pub Block is store.Row
+
+// A stretch whose samples begin at `offset` in its block's.
+data Span { start: Instant, end: Instant, offset: Size } where start <= end
 
 // Adds each of the run's samples to its channel's block.
 pub fn add_run(edit blocks: Map<Channel, Block>, run: Run) {
   for position, channel in run.header.channels {
-    blocks.get_or_insert(channel, Block {}).add(column(run, position))
+    blocks.get_or_insert(channel, Block { width: run.width }).add(column(run, position))
   }
 }
 
@@ -28,32 +35,32 @@ pub fn clip(stretches: [Stretch], from: Instant, to: Instant) -> List<Stretch> {
 
 // The instant after the block's last sample.
 pub fn Block.end(self) -> Instant {
-  require not @stretches.is_empty()
+  require not @spans.is_empty()
 
-  @stretches[@stretches.size - 1].end
+  @spans[@spans.size - 1].end
 }
 
 // The number of bytes of samples.
-pub fn Block.size(self) -> Int { @stretches.sum(stretch => stretch.samples.size) }
+pub fn Block.size(self) -> Int { @samples.size }
 
-fn Block.add(edit self, take stretch: Stretch) {
-  last = @stretches.size - 1
-  if last >= 0 and @stretches[last].is_continued_by(stretch) {
-    @stretches[last].extend(stretch)
+pub fn Block.stretches(self) -> List<Stretch> {
+  @spans.map(span => {
+    samples = @samples[span.offset..span.offset + (span.end - span.start) * @width]
+    Stretch { start: span.start, end: span.end, width: @width, samples }
+  })
+}
+
+fn Block.add(edit self, stretch: Stretch) {
+  require stretch.width == @width
+
+  last = @spans.size - 1
+  if last >= 0 and @spans[last].end == stretch.start {
+    @spans[last].end = stretch.end
   } else {
-    @stretches.push(stretch)
+    @spans.push(Span { start: stretch.start, end: stretch.end, offset: @samples.size })
   }
-}
 
-fn Stretch.is_continued_by(self, next: Stretch) -> Bool {
-  next.start == @end and next.width == @width
-}
-
-fn Stretch.extend(edit self, next: Stretch) {
-  require @is_continued_by(next)
-
-  @samples.extend(next.samples)
-  @end = next.end
+  @samples.extend(stretch.samples)
 }
 
 fn Stretch.clip(self, from: Instant, to: Instant) -> Stretch? {

@@ -16,9 +16,9 @@ test "a block follows its channel to a new position, and breaks only where the c
   add_run(edit blocks, run_of(3, 5, [2], "b3b4"))
 
   expect blocks.size == 3
-  expect show(blocks[1].stretches) == ["0..3 a0a1a2"]
-  expect show(blocks[2].stretches) == ["0..2 b0b1", "3..5 b3b4"]
-  expect show(blocks[3].stretches) == ["2..3 c2"]
+  expect show(blocks[1].stretches()) == ["0..3 a0a1a2"]
+  expect show(blocks[2].stretches()) == ["0..2 b0b1", "3..5 b3b4"]
+  expect show(blocks[3].stretches()) == ["2..3 c2"]
   expect blocks[2].end() == 5
 }
 

@@ -1,4 +1,4 @@
-// sideways --listen HOST:PORT [--data DIR]
+// sideways --listen HOST:PORT [--data DIR] [--memory MIB]
 //
 // Takes electrode recordings that are ordered by time, and serves them ordered by channel.
 // README.md describes the protocol.
@@ -13,9 +13,13 @@ import ./access
 import ./state { database }
 import ./talk
 
+// The least is what the largest pieces and batches need, along with the store's caches.
+type Budget = Int where 128 <= it <= 1 << 30
+
 data Options is cli.Cli {
-  listen: net.Address,  // where clients connect
-  data: cli.File?,      // the folder that holds the recordings (data by default)
+  listen: net.Address,   // where clients connect
+  data: cli.File?,       // the folder that holds the recordings (data by default)
+  memory: Budget = 256,  // the memory budget, in MiB
 }
 
 // Nothing is ever deleted, so rewriting the whole store to erase old rows would be wasted work.
@@ -38,6 +42,7 @@ fn run_listener(address: net.Address, tokens: access.Tokens) {
 fn main() {
   system.private_file_modes()  // so that this machine's other users can't read what it saves
   options = cli.read<Options>("sideways")
+  tasks.set_process_memory_limit(options.memory << 20)
   tokens = access.tokens_from_env()
   data: Path = options.data?.path() else "data"
   with saved_state.Store = saved_state_disk.open_in(database, data, store_options) {

@@ -81,7 +81,7 @@ fn State.rearrange(edit self, name: Name, edit recording: Recording) {
     for run in row.value().runs { blocks.add_run(edit by_channel, run) }
   }
 
-  for channel, block in by_channel { @blocks.insert((name, channel, block.end()), block) }
+  for channel, block in take by_channel { @blocks.insert((name, channel, block.end()), block) }
   for key in @chunks.all().under(name).keys() { @chunks.remove(key) }
 
   recording.batch = Batch()
@@ -103,7 +103,7 @@ pub fn State.first_stretches(
   to: Instant,
 ) -> List<Stretch> {
   var later_blocks = @blocks.all().under((name, channel)).after((name, channel, from))
-  if later_blocks.next() is some(row) { return blocks.clip(row.value().stretches, from, to) }
+  if later_blocks.next() is some(row) { return blocks.clip(row.value().stretches(), from, to) }
 
   for row in @chunks.all().under(name).after((name, from)) {
     chunk = row.value()

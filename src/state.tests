@@ -24,7 +24,7 @@ fn steady_rig(channel_count: Int, length: Int) -> Rig {
 test "every 4 MiB or so becomes a block for each channel, while the upload goes on" {
   state = state_with(steady_rig(512, 1_280), 1 << 20)
   expect state.blocks.size() == 512
-  expect state.blocks.all().values().all(block => block.stretches.size == 1)
+  expect state.blocks.all().values().all(block => block.stretches().size == 1)
   expect state.chunks.size() == 81 - 63  // With their overhead, 63 chunks fill a batch.
 }
 
@@ -49,7 +49,7 @@ test "a channel that keeps going off doesn't pile up stretches" {
   counts = state_with(Rig { width: 1, periods }, 1_000).blocks
     .all()
     .values()
-    .map(block => block.stretches.size)
+    .map(block => block.stretches().size)
   expect counts.size > 0 and counts.all(count => count <= 1_024)
 }
 
@@ -77,12 +77,10 @@ test "samples may move from chunks to blocks, but can't be dropped or doubled" {
   expect not is_allowed(state => state.blocks.put(("dish", 9, 9), state.blocks.all().values()[0]))
 }
 
-test "a block can't be changed" {
-  expect not is_allowed(state => {
-    _ = state.blocks.update(state.blocks.all().keys()[0], block => {
-      block.stretches[0].samples[0] = 1
-    })
-  })
+test "a block can't be changed, even for one of the same size" {
+  other_rig = Rig { width: 8, periods: [Period { length: 9_000, channels: [1] }] }
+  other_block = state_with(other_rig, 34_000).blocks.all().values()[0]
+  expect not is_allowed(state => state.blocks.put(state.blocks.all().keys()[0], other_block))
 }
 
 test "acknowledged bytes can't be taken back, even if they hold no samples" {

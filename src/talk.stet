@@ -4,22 +4,28 @@ import error
 import net
 import server/listener
 import server/rules
+import server/slots
 import server/store
 import ./access { Role, Tokens }
 import ./protocol { Request }
 import ./reading { Cursor }
 import ./recording { Piece, Recording }
 import ./rejection { Rejection }
-import ./state { database }
+import ./state { State, database }
 import ./units { Name }
 
 const max_line_size = 1_024
+
+// A change may hold a whole batch in memory until it's on disk, so only a few are let in at once.
+const max_changes = 2
+const max_wait_for_change = 30s
 
 pub const options: listener.Options = listener.Options {
   idle_timeout: 10m,
   read_timeout: 1m,
   request_read_timeout: 2m,
   shutdown_timeout: 8s,
+  memory_per_connection: protocol.max_piece_size,
 }
 
 pub fn handle_connection(edit connection: listener.Connection, tokens: Tokens) {
@@ -50,16 +56,16 @@ fn respond(edit connection: listener.Connection, request: Request) {
   match request {
     :auth(_) => connection.send("OK\n")
     :create(name, width) => {
-      database.change(rules.no_caller(), (state, _) => state.create(name, width))
+      save(state => state.create(name, width))
       connection.send("OK\n")
     }
     :piece(name, offset, size, checksum) => {
       piece = Piece { offset, checksum, bytes: connection.read_exact(size) }
-      received = database.change(rules.no_caller(), (state, _) => state.add_piece(name, piece))
+      received = save(state => state.add_piece(name, piece))
       connection.send("OK {received}\n")
     }
     :finish(name, size, checksum) => {
-      database.change(rules.no_caller(), (state, _) => state.finish(name, size, checksum))
+      save(state => state.finish(name, size, checksum))
       connection.send("OK\n")
     }
     :status(name) => connection.send(protocol.status_line(saved_recording(name)))
@@ -79,6 +85,13 @@ fn respond(edit connection: listener.Connection, request: Request) {
   }
 
   connection.flush()  // so that this reply doesn't wait while the next request is saved
+}
+
+// Makes one change, and waits until it's on disk. If `apply` fails, its edits are discarded.
+fn save<T: Copy + Owned>(apply: fn(edit State) -> T fails Rejection) -> T {
+  slots.run_when_free("changes", () => max_changes, max_wait_for_change, () => {
+    database.change(rules.no_caller(), (state, _) => apply(edit state))
+  }) else fail listener.EndReason.full
 }
 
 fn saved_recording(name: Name) -> Recording {

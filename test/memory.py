@@ -1,0 +1,88 @@
+#!/usr/bin/env python3
+"""Checks that the largest and most awkward loads keep within the smallest memory budget.
+
+The argument is the size of the long recording in MiB."""
+import io
+import random
+import sys
+import time
+from concurrent.futures import ThreadPoolExecutor
+
+from support.harness import connect, running_server, sideways
+
+BUDGET_MIB = 128
+LONG_MIB = int(sys.argv[1]) if len(sys.argv) > 1 else 3 * BUDGET_MIB
+MIB = 1 << 20
+FOREVER = (1 << 63) - 1
+noise = random.Random(1).randbytes(MIB)
+
+
+def read_samples(client, name, channel):
+    return b"".join(part[2] or b"" for part in client.read(name, channel, 0, FOREVER))
+
+
+def together(count, work):
+    with ThreadPoolExecutor(count) as pool:
+        list(pool.map(work, range(count)))
+
+
+def upload_and_read(name, width, stream, channel, expected):
+    client = connect()
+    client.upload(name, width, io.BytesIO(stream))
+    assert read_samples(client, name, channel) == expected, name
+
+
+def long_recording():
+    rig = connect()
+    rig.call("CREATE long 2")
+    offset = rig.send_piece("long", 0, sideways.run_header(0, FOREVER, range(512)))
+    column = bytearray()
+    for turn in range(LONG_MIB):
+        piece = noise[turn:] + noise[:turn]  # The store would compress pieces that repeat.
+        offset = rig.send_piece("long", offset, piece)
+        column += memoryview(piece).cast("H")[7::512].tobytes()
+    assert read_samples(rig, "long", 7) == column
+
+
+def many_rigs_with_the_widest_frames():
+    stream = sideways.run_header(0, 32 * 5, range(4096)) + noise * 5
+    column = memoryview(noise).cast("Q")[4095::4096].tobytes() * 5
+    together(24, lambda rig: upload_and_read(f"wide-{rig}", 8, stream, 4095, column))
+
+
+def channels_that_change_at_every_instant():
+    for count, length in [(2048, 400), (1, 100_000)]:
+        stream = b"".join(
+            sideways.run_header(at, at + 1, range(at % 2, 2 * count, 2)) + noise[at:at + count]
+            for at in range(length)
+        )
+        column = noise[:length:2]
+        together(8, lambda rig: upload_and_read(f"flicker-{count}-{rig}", 1, stream, 0, column))
+
+
+def stalled_readers():
+    stream = sideways.run_header(0, 4 * MIB, [0]) + noise * 32
+    connect().upload("single", 8, io.BytesIO(stream))
+    readers = [connect().read("single", 0, 0, FOREVER) for _ in range(24)]
+    beginnings = [next(reader)[2] for reader in readers]
+    upload_and_read("meanwhile", 8, stream, 0, noise * 32)
+    for beginning, reader in zip(beginnings[:2], readers):
+        assert beginning + b"".join(part[2] for part in reader) == noise * 32
+
+
+def peak_mib(server):
+    with open(f"/proc/{server.pid}/status") as status:
+        return next(int(line.split()[1]) for line in status if line.startswith("VmHWM")) // 1024
+
+
+with running_server("--memory", str(BUDGET_MIB)) as server:
+    for load in [
+        long_recording,
+        many_rigs_with_the_widest_frames,
+        channels_that_change_at_every_instant,
+        stalled_readers,
+    ]:
+        began = time.monotonic()
+        load()
+        print(f"{load.__name__}: {time.monotonic() - began:.1f} s, peak {peak_mib(server)} MiB")
+        assert peak_mib(server) <= BUDGET_MIB
