@@ -10,26 +10,53 @@ pub data Stretch { start: Instant, end: Instant, width: Width, samples: List<u8>
 // Some stretches of one channel, in order. It was off between them, and nothing is stored for that.
 // They share one list of samples, because a list for each takes too much memory when they're short.
 pub type Block { width: Width, spans: List<Span> = [], samples: List<u8> = [] }
+  claim every span in @spans { span.end_offset(@width) <= @samples.size }
+  claim if @spans.last() is some(span) { span.end_offset(@width) == @samples.size }
 
 pub Block is store.Row
 
 // A stretch whose samples begin at `offset` in its block's.
 data Span { start: Instant, end: Instant, offset: Size } where start <= end
 
+fn Span.end_offset(self, width: Width) -> i128 { @offset + (i128(@end) - @start) * width }
+
 // Adds each of the run's samples to its channel's block.
 pub fn add_run(edit blocks: Map<Channel, Block>, run: Run) {
+  claim every channel: Channel, byte: SampleByte {
+    blocks_have(blocks, channel, byte)
+      == (blocks_have(old blocks, channel, byte) or run_has(run, channel, byte))
+  }
+
   for position, channel in run.header.channels {
+    invariant every other: Channel, byte: SampleByte {
+      blocks_have(blocks, other, byte)
+        == (blocks_have(old blocks, other, byte) or any done in 0..position {
+          run.header.channels[done] == other and column_has(run, done, byte)
+        })
+    }
+
     blocks.get_or_insert(channel, Block { width: run.width }).add(column(run, position))
   }
 }
 
 // Returns none if the channel is off during the run.
 pub fn stretch_of(run: Run, channel: Channel) -> Stretch? {
+  claim (result is not none) == run.header.channels.has(channel)
+  claim if result is some(stretch) {
+    stretch.start == run.header.start and stretch.end == run.header.end and every byte: SampleByte {
+      if stretch.has(byte) { run_has(run, channel, byte) }
+    }
+  }
+
   column(run, try run.header.channels.find(channel))
 }
 
 // Returns the parts of the stretches that are from `from` up to `to`.
 pub fn clip(stretches: [Stretch], from: Instant, to: Instant) -> List<Stretch> {
+  claim every byte: SampleByte {
+    stretches_have(result, byte) == (from <= byte.instant < to and stretches_have(stretches, byte))
+  }
+
   stretches.filter_map(stretch => stretch.clip(from, to))
 }
 
@@ -44,14 +71,17 @@ pub fn Block.end(self) -> Instant {
 pub fn Block.size(self) -> Int { @samples.size }
 
 pub fn Block.stretches(self) -> List<Stretch> {
+  claim every byte: SampleByte { stretches_have(result, byte) == @has(byte) }
+
   @spans.map(span => {
-    samples = @samples[span.offset..span.offset + (span.end - span.start) * @width]
+    samples = @samples[span.offset..Int(span.end_offset(@width))]
     Stretch { start: span.start, end: span.end, width: @width, samples }
   })
 }
 
 fn Block.add(edit self, stretch: Stretch) {
   require stretch.width == @width
+  claim every byte: SampleByte { @has(byte) == ((old self).has(byte) or stretch.has(byte)) }
 
   last = @spans.size - 1
   if last >= 0 and @spans[last].end == stretch.start {
@@ -64,6 +94,10 @@ fn Block.add(edit self, stretch: Stretch) {
 }
 
 fn Stretch.clip(self, from: Instant, to: Instant) -> Stretch? {
+  claim every byte: SampleByte {
+    (result is some(part) and part.has(byte)) == (from <= byte.instant < to and @has(byte))
+  }
+
   (start, end) = (max(@start, from), min(@end, to))
   if start >= end { return none }
   samples = @samples[(start - @start) * @width..(end - @start) * @width]
@@ -73,14 +107,61 @@ fn Stretch.clip(self, from: Instant, to: Instant) -> Stretch? {
 // Takes the sample at one position from each of the run's frames.
 fn column(run: Run, position: Size) -> Stretch {
   require position < run.header.channels.size
+  claim every byte: SampleByte { result.has(byte) == column_has(run, position, byte) }
 
   Run { header, width, frames } = run
   length = header.end - header.start
   var samples = List.filled(length * width, u8(0))
   for frame in 0..length {
     source = (frame * header.channels.size + position) * width
-    for byte in 0..width { samples[frame * width + byte] = frames[source + byte] }
+    for index in 0..width { samples[frame * width + index] = frames[source + index] }
   }
 
   Stretch { start: header.start, end: header.end, width, samples }
+}
+
+// ## What each form of the data means, for the claims
+
+// Says that byte `index` of the sample at `instant` is `value`.
+spec data SampleByte { instant: Int, index: Int, value: u8 }
+
+spec fn SampleByte.is_within(self, start: Int, end: Int, width: Int) -> Bool {
+  start <= @instant < end and 0 <= @index < width
+}
+
+spec fn SampleByte.is_at(self, bytes: [u8], sample_offset: Int) -> Bool {
+  0 <= sample_offset + @index < bytes.size and bytes[sample_offset + @index] == @value
+}
+
+spec fn column_has(run: Run, position: Int, byte: SampleByte) -> Bool {
+  samples_before = (byte.instant - run.header.start) * run.header.channels.size + position
+  byte.is_within(run.header.start, run.header.end, run.width)
+    and byte.is_at(run.frames, samples_before * run.width)
+}
+
+spec fn run_has(run: Run, channel: Channel, byte: SampleByte) -> Bool {
+  any position in 0..run.header.channels.size {
+    run.header.channels[position] == channel and column_has(run, position, byte)
+  }
+}
+
+spec fn Stretch.has(self, byte: SampleByte) -> Bool {
+  byte.is_within(@start, @end, @width) and byte.is_at(@samples, (byte.instant - @start) * @width)
+}
+
+spec fn stretches_have(stretches: [Stretch], byte: SampleByte) -> Bool {
+  any stretch in stretches { stretch.has(byte) }
+}
+
+spec fn Span.has(self, samples: [u8], width: Int, byte: SampleByte) -> Bool {
+  byte.is_within(@start, @end, width)
+    and byte.is_at(samples, @offset + (byte.instant - @start) * width)
+}
+
+spec fn Block.has(self, byte: SampleByte) -> Bool {
+  any span in @spans { span.has(@samples, @width, byte) }
+}
+
+spec fn blocks_have(blocks: Map<Channel, Block>, channel: Channel, byte: SampleByte) -> Bool {
+  blocks.get(channel) is some(block) and block.has(byte)
 }
