@@ -1,5 +1,8 @@
 // Turns frames, which are ordered by time, into blocks, which each hold one channel.
+part proofs/blocks
+
 import server/store
+import ./meaning { SampleByte }
 import ./stream { Run }
 import ./units { Channel, Instant, Width }
 
@@ -24,14 +27,14 @@ fn Span.end_offset(self, width: Width) -> i128 { @offset + (i128(@end) - @start)
 pub fn add_run(edit blocks: Map<Channel, Block>, run: Run) {
   claim every channel: Channel, byte: SampleByte {
     blocks_have(blocks, channel, byte)
-      == (blocks_have(old blocks, channel, byte) or run_has(run, channel, byte))
+      == (blocks_have(old blocks, channel, byte) or run.has(channel, byte))
   }
 
   for position, channel in run.header.channels {
     invariant every other: Channel, byte: SampleByte {
       blocks_have(blocks, other, byte)
         == (blocks_have(old blocks, other, byte) or any done in 0..position {
-          run.header.channels[done] == other and column_has(run, done, byte)
+          run.header.channels[done] == other and run.column_has(done, byte)
         })
     }
 
@@ -44,7 +47,7 @@ pub fn stretch_of(run: Run, channel: Channel) -> Stretch? {
   claim (result is not none) == run.header.channels.has(channel)
   claim if result is some(stretch) {
     stretch.start == run.header.start and stretch.end == run.header.end and every byte: SampleByte {
-      if stretch.has(byte) { run_has(run, channel, byte) }
+      if stretch.has(byte) { run.has(channel, byte) }
     }
   }
 
@@ -107,43 +110,31 @@ fn Stretch.clip(self, from: Instant, to: Instant) -> Stretch? {
 // Takes the sample at one position from each of the run's frames.
 fn column(run: Run, position: Size) -> Stretch {
   require position < run.header.channels.size
-  claim every byte: SampleByte { result.has(byte) == column_has(run, position, byte) }
+  claim every byte: SampleByte { result.has(byte) == run.column_has(position, byte) }
 
   Run { header, width, frames } = run
   length = header.end - header.start
   var samples = List.filled(length * width, u8(0))
   for frame in 0..length {
+    invariant every done in 0..frame {
+      every i in 0..width {
+        samples[done * width + i] == frames[(done * header.channels.size + position) * width + i]
+      }
+    }
+
     source = (frame * header.channels.size + position) * width
     for index in 0..width { samples[frame * width + index] = frames[source + index] }
   }
 
-  Stretch { start: header.start, end: header.end, width, samples }
+  stretch = Stretch { start: header.start, end: header.end, width, samples }
+  prove every byte: SampleByte { stretch.has(byte) == run.column_has(position, byte) } by {
+    copy_is_column(run, position, stretch, byte)
+  }
+
+  stretch
 }
 
 // ## What each form of the data means, for the claims
-
-// Says that byte `index` of the sample at `instant` is `value`.
-spec data SampleByte { instant: Int, index: Int, value: u8 }
-
-spec fn SampleByte.is_within(self, start: Int, end: Int, width: Int) -> Bool {
-  start <= @instant < end and 0 <= @index < width
-}
-
-spec fn SampleByte.is_at(self, bytes: [u8], sample_offset: Int) -> Bool {
-  0 <= sample_offset + @index < bytes.size and bytes[sample_offset + @index] == @value
-}
-
-spec fn column_has(run: Run, position: Int, byte: SampleByte) -> Bool {
-  samples_before = (byte.instant - run.header.start) * run.header.channels.size + position
-  byte.is_within(run.header.start, run.header.end, run.width)
-    and byte.is_at(run.frames, samples_before * run.width)
-}
-
-spec fn run_has(run: Run, channel: Channel, byte: SampleByte) -> Bool {
-  any position in 0..run.header.channels.size {
-    run.header.channels[position] == channel and column_has(run, position, byte)
-  }
-}
 
 spec fn Stretch.has(self, byte: SampleByte) -> Bool {
   byte.is_within(@start, @end, @width) and byte.is_at(@samples, (byte.instant - @start) * @width)

@@ -2,7 +2,10 @@
 //
 // A recording is a series of runs. Each has a header, and then a frame for each of its instants. A
 // frame is one sample from each of the run's channels, in the order that the header lists them.
+part proofs/stream
+
 import bytes { Bytes }
+import ./meaning { Layout, SampleByte }
 import ./rejection { Rejection }
 import ./units { Channel, Instant, Width, max_channels }
 
@@ -38,15 +41,42 @@ pub fn Decoder.is_between_runs(self) -> Bool { @awaited.is_empty() and @carry.is
 
 // Returns the frames that these bytes complete. If it fails, discard the decoder.
 pub fn Decoder.feed(edit self, piece: [u8]) -> List<Run> {
+  // Whatever bytes come later, the cut after this piece doesn't add, lose or move any sample.
+  claim if succeeds {
+    every later: [u8], channel: Channel, byte: SampleByte {
+      (old self).would_find(piece + later, channel, byte)
+        == (runs_have(result, channel, byte) or @would_find(later, channel, byte))
+    }
+  }
+
+  // No whole header or frame is held back.
+  claim if succeeds {
+    if @awaited.is_empty() {
+      @awaited.layout(@width).next(@carry) is none
+    } else {
+      @carry.size < @awaited.channels.size * @width
+    }
+  }
+
   input = @carry + piece
   var runs = List<Run>(), at: Size = 0
   loop {
+    invariant at <= input.size
+    invariant every later: [u8], channel: Channel, byte: SampleByte {
+      (old @awaited).layout(@width).stream_has(input + later, channel, byte)
+        == (runs_have(runs, channel, byte)
+          or @awaited.layout(@width).stream_has(input[at..] + later, channel, byte))
+    }
+
     if @awaited.is_empty() {
-      @awaited = parse_header(input[at..], @awaited.end) else break
-      at += fixed_header_size + 2 * @awaited.channels.size
+      header = parse_header(input[at..], @awaited.end) else break
+      proof passing_a_header(@awaited, header, @width, input[at..])
+      at += header.size()
+      @awaited = header
     } else {
       run = whole_frames(input[at..], @awaited, @width)
       if run.header.is_empty() { break }
+      proof passing_frames(@awaited, run, input[at..])
       @awaited.start = run.header.end
       at += run.frames.size
       runs.push(run)
@@ -59,9 +89,21 @@ pub fn Decoder.feed(edit self, piece: [u8]) -> List<Run> {
 
 fn Header.is_empty(self) -> Bool { @start == @end }
 
+fn Header.size(self) -> Size { fixed_header_size + 2 * @channels.size }
+
 // Returns none if the header hasn't all arrived. Each run has to start where the last one ended,
 // which also catches a wrong sample width, since samples then get read as a header.
 fn parse_header(input: [u8], start: Instant) -> Header? {
+  claim if succeeds and result is some(header) { header.size() <= input.size }
+  claim if succeeds {
+    every before: Layout {
+      if before.end == start {
+        before.next(input)
+          == if result is some(header) { some(header.layout(before.width)) } else { none }
+      }
+    }
+  }
+
   if input.size < fixed_header_size { return none }
   end = Instant.of(input.load_le64(8)) else fail Rejection.format
   count = Int(input.load_le16(16))
@@ -74,6 +116,10 @@ fn parse_header(input: [u8], start: Instant) -> Header? {
 }
 
 fn parse_channels(list: [u8]) -> List<Channel> {
+  claim if succeeds {
+    result.size == list.size / 2 and every i, channel in result { channel == list.load_le16(2 * i) }
+  }
+
   var channels = List<Channel>()
   for i in 0..list.size / 2 {
     channels.push(Channel.of(list.load_le16(2 * i)) else fail Rejection.format)
@@ -94,4 +140,26 @@ fn whole_frames(input: [u8], awaited: Header, width: Width) -> Run {
     width,
     frames: input[..count * frame_size],
   }
+}
+
+// ## For the claims
+
+pub spec fn Header.layout(self, width: Int) -> Layout {
+  Layout { start: @start, end: @end, channels: @channels.map(channel => Int(channel)), width }
+}
+
+pub spec fn Run.has(self, channel: Channel, byte: SampleByte) -> Bool {
+  @header.layout(@width).frames_have(@frames, channel, byte)
+}
+
+pub spec fn Run.column_has(self, position: Int, byte: SampleByte) -> Bool {
+  @header.layout(@width).column_has(@frames, position, byte)
+}
+
+spec fn runs_have(runs: [Run], channel: Channel, byte: SampleByte) -> Bool {
+  any run in runs { run.has(channel, byte) }
+}
+
+spec fn Decoder.would_find(self, later: [u8], channel: Channel, byte: SampleByte) -> Bool {
+  @awaited.layout(@width).stream_has(@carry + later, channel, byte)
 }

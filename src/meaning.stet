@@ -1,0 +1,49 @@
+// What the bytes of a recording mean, as README.md gives it. This is only for claims, and shares no
+// code with the decoder.
+
+// Says that byte `index` of the sample at `instant` is `value`.
+pub spec data SampleByte { instant: Int, index: Int, value: u8 }
+
+pub spec fn SampleByte.is_within(self, start: Int, end: Int, width: Int) -> Bool {
+  start <= @instant < end and 0 <= @index < width
+}
+
+pub spec fn SampleByte.is_at(self, bytes: [u8], sample_offset: Int) -> Bool {
+  0 <= sample_offset + @index < bytes.size and bytes[sample_offset + @index] == @value
+}
+
+// How the frames of one run are laid out.
+pub spec data Layout { start: Int, end: Int, channels: List<Int>, width: Int }
+
+pub spec fn Layout.frames_size(self) -> Int { (@end - @start) * (@channels.size * @width) }
+
+pub spec fn Layout.column_has(self, frames: [u8], position: Int, byte: SampleByte) -> Bool {
+  samples_before = (byte.instant - @start) * @channels.size + position
+  byte.is_within(@start, @end, @width) and byte.is_at(frames, samples_before * @width)
+}
+
+pub spec fn Layout.frames_have(self, frames: [u8], channel: Int, byte: SampleByte) -> Bool {
+  any position in 0..@channels.size {
+    @channels[position] == channel and @column_has(frames, position, byte)
+  }
+}
+
+// The layout of the next run, if the input begins with the whole of its header.
+pub spec fn Layout.next(self, input: [u8]) -> Layout? {
+  if input.size < 18 { return none }
+  count = Int(input.load_le16(16))
+  if input.size < 18 + 2 * count { return none }
+  channels = range_list(0, count).map(i => Int(input.le16(18 + 2 * i) else 0))
+  Layout { start: @end, end: input.load_le64(8), channels, width: @width }
+}
+
+// The input is this run's frames, and then any number of runs, of which the last may be cut short.
+pub spec fn Layout.stream_has(self, input: [u8], channel: Int, byte: SampleByte) -> Bool {
+  decreases input.size
+
+  if byte.instant < @end { return @frames_have(input, channel, byte) }
+  if not 0 <= @frames_size() <= input.size { return false }
+  rest = input[@frames_size()..]
+  next = @next(rest) else return false
+  next.stream_has(rest[18 + 2 * next.channels.size..], channel, byte)
+}
