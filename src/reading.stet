@@ -37,6 +37,12 @@ pub fn Cursor.next_parts(self, state: State) -> List<Part> {
 pub fn Cursor.move_past(edit self, part: Part) { @from = part.end() }
 
 fn with_gaps(stretches: [Stretch], from: Instant) -> List<Part> {
+  // The only samples are the stored ones, so nothing fills a gap.
+  claim every stretch: Stretch { result.has(:samples(stretch)) == stretches.has(stretch) }
+
+  // No instant is skipped, and no gap hides a sample.
+  claim if are_in_order(stretches, from) { are_end_to_end(result, from) }
+
   var parts = List<Part>(), next = from
   for stretch in stretches {
     if next < stretch.start { parts.push(:gap(next, stretch.start)) }
@@ -45,4 +51,25 @@ fn with_gaps(stretches: [Stretch], from: Instant) -> List<Part> {
   }
 
   parts
+}
+
+// ## For the claims
+
+spec fn are_in_order(stretches: [Stretch], from: Int) -> Bool {
+  every i, stretch in stretches {
+    stretch.start >= if i == 0 { from } else { stretches[i - 1].end }
+  }
+}
+
+spec fn are_end_to_end(parts: [Part], from: Int) -> Bool {
+  every i, part in parts {
+    part.start() == if i == 0 { from } else { parts[i - 1].end() }
+  }
+}
+
+spec fn Part.start(self) -> Int {
+  match self {
+    :samples(stretch) => stretch.start
+    :gap(start, _) => start
+  }
 }
