@@ -63,13 +63,6 @@ pub fn clip(stretches: [Stretch], from: Instant, to: Instant) -> List<Stretch> {
   stretches.filter_map(stretch => stretch.clip(from, to))
 }
 
-// The instant after the block's last sample.
-pub fn Block.end(self) -> Instant {
-  require not @spans.is_empty()
-
-  @spans[@spans.size - 1].end
-}
-
 // The number of bytes of samples.
 pub fn Block.size(self) -> Int { @samples.size }
 

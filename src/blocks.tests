@@ -19,7 +19,6 @@ test "a block follows its channel to a new position, and breaks only where the c
   expect show(blocks[1].stretches()) == ["0..3 a0a1a2"]
   expect show(blocks[2].stretches()) == ["0..2 b0b1", "3..5 b3b4"]
   expect show(blocks[3].stretches()) == ["2..3 c2"]
-  expect blocks[2].end() == 5
 }
 
 test "one channel can be taken from a run by itself" {

@@ -10,12 +10,13 @@ import ./units { Channel, Instant, Name, Width }
 
 const names_per_page = 100
 
-// A whole frame's samples are in a chunk at first, and later in blocks. Both are keyed by the
-// instant where they end, so the row that covers an instant is the first one after it.
+// A whole frame's samples are in a chunk at first, and later in a batch's blocks. Each key has the
+// instant where the chunk or the batch ends, so the one that covers an instant is the first after
+// it. A block's channel comes last, because the store merges far less when new keys go at the end.
 pub type State {
   recordings: store.Table<Name, Recording, store.OnDisk> = store.Table(),
   chunks: store.Table<(Name, Instant), Chunk, store.OnDisk> = store.Table(),
-  blocks: store.Table<(Name, Channel, Instant), Block, store.OnDisk> = store.Table(),
+  blocks: store.Table<(Name, Instant, Channel), Block, store.OnDisk> = store.Table(),
 }
 
 pub State is store.Tables
@@ -76,12 +77,14 @@ pub fn State.finish(edit self, name: Name, size: Size, checksum: u32) {
 
 // Replaces all of a recording's chunks with one block for each channel that they have.
 fn State.rearrange(edit self, name: Name, edit recording: Recording) {
-  var by_channel = Map<Channel, Block>()
+  var by_channel = Map<Channel, Block>(), end: Instant = 0
   for row in @chunks.all().under(name) {
-    for run in row.value().runs { blocks.add_run(edit by_channel, run) }
+    chunk = row.value()
+    end = chunk.end
+    for run in chunk.runs { blocks.add_run(edit by_channel, run) }
   }
 
-  for channel, block in take by_channel { @blocks.insert((name, channel, block.end()), block) }
+  for channel, block in take by_channel { @blocks.insert((name, end, channel), block) }
   for key in @chunks.all().under(name).keys() { @chunks.remove(key) }
 
   recording.batch = Batch()
@@ -102,8 +105,16 @@ pub fn State.first_stretches(
   from: Instant,
   to: Instant,
 ) -> List<Stretch> {
-  var later_blocks = @blocks.all().under((name, channel)).after((name, channel, from))
-  if later_blocks.next() is some(row) { return blocks.clip(row.value().stretches(), from, to) }
+  var searched_until = from
+  while @next_batch_end(name, searched_until) is some(end) {
+    if @blocks.get((name, end, channel)) is some(block) {
+      found = blocks.clip(block.stretches(), from, to)
+      if not found.is_empty() { return found }
+    }
+
+    if end >= to { return [] }
+    searched_until = end
+  }
 
   for row in @chunks.all().under(name).after((name, from)) {
     chunk = row.value()
@@ -112,4 +123,10 @@ pub fn State.first_stretches(
   }
 
   []
+}
+
+fn State.next_batch_end(self, name: Name, instant: Instant) -> Instant? {
+  var later_blocks = @blocks.all().under(name).after((name, instant))
+  (_, end, _) = (try later_blocks.next()).key()
+  end
 }
