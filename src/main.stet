@@ -13,8 +13,8 @@ import ./access
 import ./state { database }
 import ./talk
 
-// The least is what the largest pieces and batches need, along with the store's caches.
-type Budget = Int where 128 <= it <= 1 << 30
+// The least is what the largest pieces and batches need, once the store's caches are full.
+type Budget = Int where 256 <= it <= 1 << 30
 
 data Options is cli.Cli {
   listen: net.Address,   // where clients connect

@@ -25,7 +25,7 @@ pub const options: listener.Options = listener.Options {
   read_timeout: 1m,
   request_read_timeout: 2m,
   shutdown_timeout: 8s,
-  memory_per_connection: protocol.max_piece_size,
+  memory_per_connection: 2 * protocol.max_piece_size,  // a piece, and a copy for its change
 }
 
 pub fn handle_connection(edit connection: listener.Connection, tokens: Tokens) {

@@ -10,8 +10,8 @@ from concurrent.futures import ThreadPoolExecutor
 
 from support.harness import connect, running_server, sideways
 
-BUDGET_MIB = 128
-LONG_MIB = int(sys.argv[1]) if len(sys.argv) > 1 else 3 * BUDGET_MIB
+BUDGET_MIB = 256
+LONG_MIB = int(sys.argv[1]) if len(sys.argv) > 1 else 2 * BUDGET_MIB
 MIB = 1 << 20
 FOREVER = (1 << 63) - 1
 noise = random.Random(1).randbytes(MIB)
