@@ -210,6 +210,20 @@ test "whatever fails, acknowledged pieces are kept and the upload can be complet
   })
 }
 
+test "a read that races with rearranging sees every sample" {
+  with_server(() => {
+    expect send("rig", "CREATE dish 2") == "OK"
+    for (from, to) in [(0, 48), (48, 92), (92, 126)] {
+      expect send_piece("rig", from, to) == "OK {to}"
+    }
+
+    (finished, reply) =
+      simulate(only: [], () => tasks.all(() => finish_at("rig", 126), () => read_channel(1, 0, 12)))
+    expect finished == "OK"
+    expect reply == concat([samples(1, 0, 4), "GAP 4 9\n", samples(1, 9, 12), "OK 12\n"])
+  })
+}
+
 test "a piece that can't be saved is neither acknowledged nor served" {
   with_server(() => {
     expect send("rig", "CREATE dish 2") == "OK"

@@ -1,11 +1,11 @@
 // Reads one channel over a period, a little at a time.
 import ./blocks { Stretch }
-import ./state { State }
+import ./state { Excerpt, State }
 import ./units { Channel, Instant, Name }
 
 pub type Part = samples(Stretch) | gap(start: Instant, end: Instant)
 
-pub fn Part.end(self) -> Instant {
+fn Part.end(self) -> Instant {
   match self {
     :samples(stretch) => stretch.end
     :gap(_, end) => end
@@ -14,27 +14,36 @@ pub fn Part.end(self) -> Instant {
 
 // What's left of a read. It covers only complete instants, whose samples never change, so each step
 // can use the latest State and a slow client doesn't hold on to an old one.
-pub type Cursor { name: Name, channel: Channel, from: Instant, pub readonly to: Instant }
+pub type Cursor {
+  name: Name,
+  channel: Channel,
+  sent_until: Instant,
+  from: Instant,
+  pub readonly to: Instant,
+}
 
 // Stops short of any instants that haven't arrived, so that they aren't taken for a gap.
 pub fn begin(state: State, name: Name, channel: Channel, from: Instant, to: Instant) -> Cursor {
   require from <= to
 
   complete_until = state.recording(name).decoder.complete_until()
-  Cursor { name, channel, from, to: complete_until.clamp(from, to) }
+  Cursor { name, channel, sent_until: from, from, to: complete_until.clamp(from, to) }
 }
 
 pub fn Cursor.is_done(self) -> Bool { @from >= @to }
 
-// Returns at least one part, and no more than one block's worth.
-pub fn Cursor.next_parts(self, state: State) -> List<Part> {
-  require not @is_done()
-
-  stretches = state.first_stretches(@name, @channel, @from, @to)
-  if stretches.is_empty() { [:gap(@from, @to)] } else { with_gaps(stretches, @from) }
+pub fn Cursor.next_excerpt(self, state: State) -> Excerpt {
+  state.excerpt_after(@name, @channel, @from) else Excerpt { stretches: [], end: @to }
 }
 
-pub fn Cursor.move_past(edit self, part: Part) { @from = part.end() }
+// Returns the parts to send. A gap is held back until its end is known, so that it's sent whole.
+pub fn Cursor.move_past(edit self, excerpt: Excerpt) -> List<Part> {
+  var parts = with_gaps(blocks.clip(excerpt.stretches, @from, @to), @sent_until)
+  if parts.last() is some(part) { @sent_until = part.end() }
+  @from = excerpt.end
+  if @is_done() and @sent_until < @to { parts.push(:gap(@sent_until, @to)) }
+  parts
+}
 
 fn with_gaps(stretches: [Stretch], from: Instant) -> List<Part> {
   // The only samples are the stored ones, so nothing fills a gap.

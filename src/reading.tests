@@ -11,7 +11,7 @@ fn expect_reads(state: State, rig: Rig, from: Instant, to: Instant, complete_unt
     var cursor = begin(state, "dish", Channel(channel), from, to)
     var found = List<List<u8>?>(), was_gap = false
     while not cursor.is_done() {
-      for part in cursor.next_parts(state) {
+      for part in cursor.move_past(cursor.next_excerpt(state)) {
         match part {
           :samples(stretch) => {
             expect from + found.size == stretch.start < stretch.end
@@ -24,7 +24,6 @@ fn expect_reads(state: State, rig: Rig, from: Instant, to: Instant, complete_unt
         }
 
         was_gap = part is :gap(_, _)
-        cursor.move_past(part)
       }
     }
 

@@ -96,37 +96,21 @@ pub fn State.names_after(self, last: Name?) -> List<Name> {
   @recordings.all().after(last).limit(names_per_page).keys()
 }
 
-// Returns the channel's first few stretches from `from` up to `to`. There are none only if it has
-// no samples in that whole period.
-pub fn State.first_stretches(
-  self,
-  name: Name,
-  channel: Channel,
-  from: Instant,
-  to: Instant,
-) -> List<Stretch> {
-  var searched_until = from
-  while @next_batch_end(name, searched_until) is some(end) {
-    if @blocks.get((name, end, channel)) is some(block) {
-      found = blocks.clip(block.stretches(), from, to)
-      if not found.is_empty() { return found }
-    }
+// All of a channel's samples in one batch or chunk, and the instant where that ends.
+pub data Excerpt { stretches: List<Stretch>, end: Instant }
 
-    if end >= to { return [] }
-    searched_until = end
-  }
-
-  for row in @chunks.all().under(name).after((name, from)) {
-    chunk = row.value()
-    found = blocks.clip(chunk.runs.filter_map(run => blocks.stretch_of(run, channel)), from, to)
-    if not found.is_empty() or chunk.end >= to { return found }
-  }
-
-  []
-}
-
-fn State.next_batch_end(self, name: Name, instant: Instant) -> Instant? {
+// Reads the first batch or chunk that ends after `instant`. There may be none even if the instant
+// is complete, because a batch in which every channel was off leaves no blocks.
+pub fn State.excerpt_after(self, name: Name, channel: Channel, instant: Instant) -> Excerpt? {
   var later_blocks = @blocks.all().under(name).after((name, instant))
-  (_, end, _) = (try later_blocks.next()).key()
-  end
+  if later_blocks.next() is some(row) {
+    (_, end, _) = row.key()
+    block = @blocks.get((name, end, channel)) else return Excerpt { stretches: [], end }
+    return Excerpt { stretches: block.stretches(), end }
+  }
+
+  var later_chunks = @chunks.all().under(name).after((name, instant))
+  chunk = (try later_chunks.next()).value()
+  stretches = chunk.runs.filter_map(run => blocks.stretch_of(run, channel))
+  Excerpt { stretches, end: chunk.end }
 }

@@ -100,11 +100,9 @@ fn saved_recording(name: Name) -> Recording {
 
 fn send_channel(edit connection: listener.Connection, take cursor: Cursor) {
   while not cursor.is_done() {
+    excerpt = store.read_state(database.state(), state => cursor.next_excerpt(state))
     var reply = List<u8>()
-    for part in store.read_state(database.state(), state => cursor.next_parts(state)) {
-      protocol.add_part(edit reply, part)
-      cursor.move_past(part)
-    }
+    for part in cursor.move_past(excerpt) { protocol.add_part(edit reply, part) }
 
     connection.send(reply)
   }

@@ -42,6 +42,25 @@ def long_recording():
         offset = rig.send_piece("long", offset, piece)
         column += memoryview(piece).cast("H")[7::512].tobytes()
     assert read_samples(rig, "long", 7) == column
+    assert list(rig.read("long", 512, 0, FOREVER)) == [(0, LONG_MIB * 1024, None)]
+
+
+def analysts_who_follow_an_upload():
+    stream = sideways.run_header(0, 32 * 1024, range(512)) + noise * 32
+    column = memoryview(noise).cast("H")[7::512].tobytes() * 32
+    connect().call("CREATE live 2")
+    with ThreadPoolExecutor(1) as rig:
+        upload = rig.submit(connect().upload, "live", 2, io.BytesIO(stream), 300_001)
+
+        def follow(_):
+            analyst, seen = connect(), b""
+            while not upload.done():
+                earlier, seen = seen, read_samples(analyst, "live", 7)
+                assert column.startswith(seen) and len(seen) >= len(earlier)
+            assert read_samples(analyst, "live", 7) == column
+
+        together(3, follow)
+        upload.result()
 
 
 def many_rigs_with_the_widest_frames():
@@ -78,6 +97,7 @@ def peak_mib(server):
 with running_server("--memory", str(BUDGET_MIB)) as server:
     for load in [
         long_recording,
+        analysts_who_follow_an_upload,
         many_rigs_with_the_widest_frames,
         channels_that_change_at_every_instant,
         stalled_readers,
