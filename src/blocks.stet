@@ -109,12 +109,6 @@ fn column(run: Run, position: Size) -> Stretch {
   length = header.end - header.start
   var samples = List.filled(length * width, u8(0))
   for frame in 0..length {
-    invariant every done in 0..frame {
-      every i in 0..width {
-        samples[done * width + i] == frames[(done * header.channels.size + position) * width + i]
-      }
-    }
-
     source = (frame * header.channels.size + position) * width
     for index in 0..width { samples[frame * width + index] = frames[source + index] }
   }

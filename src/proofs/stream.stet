@@ -17,7 +17,6 @@ proof fn header_keeps_byte(
     == next.layout(width).stream_has(input[next.size()..] + later, channel, byte)
 
   prove awaited.layout(width).next(input + later) == some(next.layout(width))
-  prove (input + later)[next.size()..] == input[next.size()..] + later
 }
 
 proof fn frames_keep_byte(
@@ -38,7 +37,6 @@ proof fn frames_keep_byte(
   claim before.stream_has(input + later, channel, byte)
     == (run.has(channel, byte) or after.stream_has(rest, channel, byte))
 
-  prove input + later == run.frames + rest
   prove before.frames_size() == run.frames.size + after.frames_size()
   prove every position in 0..awaited.channels.size {
     before.column_has(input + later, position, byte)
