@@ -21,3 +21,4 @@
 - A gap comes as one part. Unbroken samples may come as several, which can be split differently from one read to the next.
 - A channel that was never on reads as one gap.
 - A token that's in both ANALYSTS and UPLOADERS can only read.
+- At most 16 pieces of over 64 KiB are received at once. Another waits its turn, and gets `ERR busy` after 90 seconds.

@@ -236,6 +236,21 @@ test "a piece that can't be saved is neither acknowledged nor served" {
   })
 }
 
+test "rigs that go silent in large pieces only delay other large pieces" {
+  with_server(() => {
+    for name in ["dish", "well"] { expect send("rig", "CREATE {name} 2") == "OK" }
+    for i in 0..16 {
+      _ = write_bytes("silent-{i}", "AUTH {uploader_token}\nPIECE dish 0 1048576 0\n", 1s)
+    }
+
+    large = Rig { width: 2, periods: [Period { length: 33_000, channels: [1] }] }.stream()
+    expect send_bytes("waiting", piece_request("well", 0, large)) == ""
+    expect send_piece("rig", 0, 39) == "OK 39"
+    expect read_channel(3, 0, 12) == "GAP 0 2\nOK 2\n"
+    expect write_bytes("waiting", "", 1m).bytes() == "OK {large.size}\n"
+  })
+}
+
 test "an analyst can find the recordings, and the channels that have samples" {
   with_server(() => {
     expect send("analyst", "LIST") == "OK"

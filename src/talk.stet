@@ -20,6 +20,12 @@ const max_line_size = 1_024
 const max_changes = 2
 const max_wait_for_change = 30s
 
+// A piece is in memory while it waits for its change, and the budget has no room for a large one
+// from every connection. So only some are read at once, and the rest stay in the network.
+const max_small_piece_size = 64 << 10
+const max_large_pieces = 16
+const max_wait_for_room = 90s  // This outlasts a sender who has gone silent.
+
 pub const options: listener.Options = listener.Options {
   idle_timeout: 10m,
   read_timeout: 1m,
@@ -60,8 +66,11 @@ fn respond(edit connection: listener.Connection, request: Request) {
       connection.send("OK\n")
     }
     :piece(name, offset, size, checksum) => {
-      piece = Piece { offset, checksum, bytes: connection.read_exact(size) }
-      received = save(state => state.add_piece(name, piece))
+      received = with_room_for(size, () => {
+        piece = Piece { offset, checksum, bytes: connection.read_exact(size) }
+        save(state => state.add_piece(name, piece))
+      })
+
       connection.send("OK {received}\n")
     }
     :finish(name, size, checksum) => {
@@ -85,6 +94,13 @@ fn respond(edit connection: listener.Connection, request: Request) {
   }
 
   connection.flush()  // so that this reply doesn't wait while the next request is saved
+}
+
+// Waits until a piece of this size may be held in memory, and then receives it.
+fn with_room_for<E>(size: Int, receive: fn() -> Size fails E) -> Size {
+  if size <= max_small_piece_size { return receive() }
+  slots.run_when_free("large pieces", () => max_large_pieces, max_wait_for_room, receive)
+    else fail listener.EndReason.full
 }
 
 // Makes one change, and waits until it's on disk. If `apply` fails, its edits are discarded.

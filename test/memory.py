@@ -1,7 +1,8 @@
 #!/usr/bin/env python3
 """Checks that the largest and most awkward loads keep within the smallest memory budget.
 
-The argument is the size of the long recording in MiB."""
+The arguments are the size of the long recording in MiB, and the number of rigs whose channels
+change at every instant. slow/memory.sh passes larger ones."""
 import io
 import random
 import sys
@@ -11,7 +12,9 @@ from concurrent.futures import ThreadPoolExecutor
 from support.harness import connect, running_server, sideways
 
 BUDGET_MIB = 256
+CONNECTIONS = 64  # README.md says that this budget allows this many.
 LONG_MIB = int(sys.argv[1]) if len(sys.argv) > 1 else 2 * BUDGET_MIB
+FLICKERING_RIGS = int(sys.argv[2]) if len(sys.argv) > 2 else 8
 MIB = 1 << 20
 FOREVER = (1 << 63) - 1
 noise = random.Random(1).randbytes(MIB)
@@ -26,10 +29,30 @@ def together(count, work):
         list(pool.map(work, range(count)))
 
 
-def upload_and_read(name, width, stream, channel, expected):
-    client = connect()
+def upload_and_read(client, name, width, stream, channel, expected):
     client.upload(name, width, io.BytesIO(stream))
     assert read_samples(client, name, channel) == expected, name
+
+
+def connect_all(count):
+    time.sleep(1)  # The server has to notice that the last load's connections have closed.
+    return [connect() for _ in range(count)]
+
+
+def expect_busy():
+    try:
+        connect()
+    except sideways.Refused as refusal:
+        assert refusal.args == ("busy",)
+    else:
+        raise AssertionError("one connection too many was let in")
+
+
+def upload_together(count, name, *upload):
+    rigs = connect_all(count)
+    if count == CONNECTIONS:
+        expect_busy()
+    together(count, lambda rig: upload_and_read(rigs[rig], f"{name}-{rig}", *upload))
 
 
 def long_recording():
@@ -66,25 +89,26 @@ def analysts_who_follow_an_upload():
 def many_rigs_with_the_widest_frames():
     stream = sideways.run_header(0, 32 * 5, range(4096)) + noise * 5
     column = memoryview(noise).cast("Q")[4095::4096].tobytes() * 5
-    together(24, lambda rig: upload_and_read(f"wide-{rig}", 8, stream, 4095, column))
+    upload_together(CONNECTIONS, "wide", 8, stream, 4095, column)
 
 
 def channels_that_change_at_every_instant():
-    for count, length in [(2048, 400), (1, 100_000)]:
+    for count, length in [(2048, 600), (1, 100_000)]:
         stream = b"".join(
             sideways.run_header(at, at + 1, range(at % 2, 2 * count, 2)) + noise[at:at + count]
             for at in range(length)
         )
         column = noise[:length:2]
-        together(8, lambda rig: upload_and_read(f"flicker-{count}-{rig}", 1, stream, 0, column))
+        upload_together(FLICKERING_RIGS, f"flicker-{count}", 1, stream, 0, column)
 
 
 def stalled_readers():
     stream = sideways.run_header(0, 4 * MIB, [0]) + noise * 32
-    connect().upload("single", 8, io.BytesIO(stream))
-    readers = [connect().read("single", 0, 0, FOREVER) for _ in range(24)]
+    rig, *analysts = connect_all(CONNECTIONS)
+    rig.upload("single", 8, io.BytesIO(stream))
+    readers = [analyst.read("single", 0, 0, FOREVER) for analyst in analysts]
     beginnings = [next(reader)[2] for reader in readers]
-    upload_and_read("meanwhile", 8, stream, 0, noise * 32)
+    upload_and_read(rig, "meanwhile", 8, stream, 0, noise * 32)
     for beginning, reader in zip(beginnings[:2], readers):
         assert beginning + b"".join(part[2] for part in reader) == noise * 32
 
