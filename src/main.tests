@@ -8,6 +8,7 @@ with scenarios
 
 const uploader_token = "uploader-0123456789"
 const analyst_token = "analyst-0123456789"
+const token_in_both = "in-both-0123456789"
 
 fn with_server(scenario: fn()) {
   scenarios.run(
@@ -15,8 +16,8 @@ fn with_server(scenario: fn()) {
     settings: [
       "--listen",
       "127.0.0.1:8090",
-      "UPLOADERS=rig:{uploader_token}",
-      "ANALYSTS=ann:{analyst_token}",
+      "UPLOADERS=rig:{uploader_token},bo:{token_in_both}",
+      "ANALYSTS=ann:{analyst_token},bo:{token_in_both}",
     ],
     scenario,
   )
@@ -264,8 +265,31 @@ test "an analyst can find the recordings, and the channels that have samples" {
   })
 }
 
-test "a stranger can do nothing, and an analyst can only read" {
+test "a channel is listed even if it first comes on late in a large piece" {
+  // The piece is saved as three chunks. Channel 9 is only in the middle of the second, channel 2
+  // is only at the end of the third, and channel 7's run has no instants.
+  late = Rig {
+    width: 8,
+    periods: [
+      Period { length: 9_000, channels: [5] },
+      Period { length: 1, channels: [5, 9] },
+      Period { length: 9_000, channels: [5] },
+      Period { length: 0, channels: [7] },
+      Period { length: 1, channels: [2] },
+    ],
+  }
+
   with_server(() => {
+    expect send("rig", "CREATE dish 8") == "OK"
+    piece = late.stream() + model.header_bytes(18_002, 18_003, [3])  // Its frame is still to come.
+    expect send_bytes("rig", piece_request("dish", 0, piece)) == "OK {piece.size}"
+    expect send("analyst", "CHANNELS dish") == "OK 2 5 9"
+  })
+}
+
+test "a stranger can do nothing, and an analyst can only read, even one who's an uploader too" {
+  with_server(() => {
+    token = each(analyst_token, token_in_both)
     expect send("rig", "CREATE dish 2") == "OK"
     reads: List<Text> = ["LIST", "STATUS dish", "CHANNELS dish", "READ dish 0 0 1"]
     writes: List<Text> = ["CREATE well 2", "PIECE dish 0 0 0", "FINISH dish 0 0"]
@@ -273,7 +297,7 @@ test "a stranger can do nothing, and an analyst can only read" {
       refusal = write_bytes("stranger: {line}", "{line}\n", 1s)
       expect refusal.bytes() == "ERR denied\n" and refusal.is_closed()
 
-      reply = exchange("analyst: {line}", analyst_token, "{line}\n").bytes()
+      reply = exchange("analyst: {line}", token, "{line}\n").bytes()
       expect if reads.has(line) { reply.starts_with("OK") } else { reply == "ERR denied\n" }
     }
   })
