@@ -15,6 +15,8 @@ pub data Piece { offset: Size, checksum: u32, bytes: List<u8> }
 // Consecutive frames that are still in time order, and end just before the instant `end`.
 pub data Chunk { end: Instant, runs: List<Run> }
 
+pub fn Chunk.start(self) -> Instant { @runs.first()?.header.start else @end }
+
 // The number of bytes of samples.
 pub fn Chunk.size(self) -> Int { @runs.sum(run => run.frames.size) }
 
@@ -76,8 +78,26 @@ pub fn Recording.finish(edit self, size: Size, checksum: u32) {
 
 // Returns whether nothing that the earlier version had acknowledged has been taken back.
 pub fn Recording.continues(self, earlier: Recording) -> Bool {
-  @decoder.width == earlier.decoder.width
+  if @received == earlier.received {
+    return @decoder == earlier.decoder
+      and @checksum == earlier.checksum
+      and @sample_bytes == earlier.sample_bytes
+      and (@is_finished or not earlier.is_finished)
+  }
+
+  @received > earlier.received
+    and not earlier.is_finished
+    and @decoder.width == earlier.decoder.width
     and @decoder.complete_until() >= earlier.decoder.complete_until()
-    and @received >= earlier.received
-    and (not earlier.is_finished or (@is_finished and @received == earlier.received))
+    and @keeps_cut_bytes(earlier)
 }
+
+// Returns whether each byte that was cut, or has come since, is either decoded or still saved.
+fn Recording.keeps_cut_bytes(self, earlier: Recording) -> Bool {
+  waiting = earlier.decoder.carry.size + @received - earlier.received
+  decoded = @decoded_bytes() - earlier.decoded_bytes()
+  @decoder.carry.size == waiting - decoded
+    and (decoded > 0 or @decoder.carry.starts_with(earlier.decoder.carry))
+}
+
+fn Recording.decoded_bytes(self) -> Int { @decoder.header_bytes + @sample_bytes }

@@ -34,6 +34,16 @@ pub State is saved_state.Stored {
 
     tx.guard_rule("a recording's progress is never taken back", progress_is_kept)
 
+    chunks_are_new = after.chunks.all_changes(before.chunks, ((name, end), old_row, new_row) => {
+      chunk = new_row else return true
+      old_row is none
+        and chunk.end == end
+        and before.complete_until(name) <= chunk.start()
+        and end <= after.complete_until(name)
+    })
+
+    tx.guard_rule("a chunk is only saved for instants that have just arrived", chunks_are_new)
+
     blocks_are_fixed = after.blocks.all_old_rows(before.blocks, _ => false)
     tx.guard_rule("a block is never changed or removed", blocks_are_fixed)
 
@@ -46,6 +56,10 @@ pub State is saved_state.Stored {
 
 pub fn State.recording(self, name: Name) -> Recording {
   @recordings.get(name) else fail Rejection.missing
+}
+
+fn State.complete_until(self, name: Name) -> Instant {
+  @recordings.get(name)?.decoder.complete_until() else 0
 }
 
 // ## Uploading

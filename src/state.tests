@@ -83,6 +83,17 @@ test "a block can't be changed, even for one of the same size" {
   expect not is_allowed(state => state.blocks.put(state.blocks.all().keys()[0], other_block))
 }
 
+test "a chunk can't be swapped for another of the same size, or moved" {
+  (name, shift) = each(("dish", 0), ("dish", 1), ("dish", -1), ("well", 0))
+  expect not is_allowed(state => {
+    var chunk = state.chunks.all().values()[0]
+    state.chunks.remove(("dish", chunk.end))
+    chunk.runs[0].frames[0] ^= 1
+    chunk.end += shift
+    state.chunks.put((name, chunk.end), chunk)
+  })
+}
+
 test "acknowledged bytes can't be taken back, even if they hold no samples" {
   before = state_with(steady_rig(0, 5), 100)
   var after = copy before, tx = saved_state.fake_tx("", Moment.epoch())

@@ -27,7 +27,10 @@ pub type Decoder {
   awaited: Header = Header { start: 0, end: 0, channels: [] },
 
   // The beginning of a header or a frame that was cut.
-  carry: List<u8> = [],
+  pub readonly carry: List<u8> = [],
+
+  // The size of the whole headers so far. Earlier versions didn't count it, so use only its growth.
+  pub readonly header_bytes: Size = 0,
 }
 
 pub Decoder is Bytes
@@ -72,6 +75,7 @@ pub fn Decoder.feed(edit self, piece: [u8]) -> List<Run> {
       header = parse_header(input[at..], @awaited.end) else break
       proof passing_a_header(@awaited, header, @width, input[at..])
       at += header.size()
+      @header_bytes += header.size()
       @awaited = header
     } else {
       run = whole_frames(input[at..], @awaited, @width)
