@@ -47,3 +47,36 @@ pub spec fn Layout.stream_has(self, input: [u8], channel: Int, byte: SampleByte)
   next = @next(rest) else return false
   next.stream_has(rest[18 + 2 * next.channels.size..], channel, byte)
 }
+
+// Whether every header in such an input makes sense, as far as it goes.
+pub spec fn Layout.is_well_formed(self, input: [u8]) -> Bool {
+  decreases input.size
+
+  if not 0 <= @frames_size() <= input.size { return true }
+  rest = input[@frames_size()..]
+  if not @allows_header(rest) { return false }
+  next = @next(rest) else return true
+  next.has_valid_channels() and next.is_well_formed(rest[18 + 2 * next.channels.size..])
+}
+
+pub spec fn Layout.allows_header(self, input: [u8]) -> Bool {
+  input.size < 18
+    or (input.load_le64(0) == @end
+      and @end <= input.load_le64(8) < 1 << 63
+      and input.load_le16(16) <= 4_096)
+}
+
+pub spec fn Layout.has_valid_channels(self) -> Bool {
+  @channels.all_distinct(channel => channel) and every channel in @channels { channel < 4_096 }
+}
+
+// The first instant whose frame isn't all in such an input.
+pub spec fn Layout.complete_until(self, input: [u8]) -> Int {
+  decreases input.size
+
+  frame_size = @channels.size * @width
+  if not 0 <= @frames_size() <= input.size { return @start + input.size / frame_size }
+  rest = input[@frames_size()..]
+  next = @next(rest) else return @end
+  next.complete_until(rest[18 + 2 * next.channels.size..])
+}

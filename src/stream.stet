@@ -61,6 +61,20 @@ pub fn Decoder.feed(edit self, piece: [u8]) -> List<Run> {
     }
   }
 
+  // It takes just the pieces that keep to the format, wherever they're cut.
+  claim succeeds == (old self).would_take(piece)
+  claim if succeeds {
+    every later: [u8] { (old self).would_take(piece + later) == @would_take(later) }
+  }
+
+  // An instant is complete exactly when its whole frame has arrived.
+  claim if succeeds { @would_complete([]) == @complete_until() }
+  claim if succeeds {
+    every later: [u8] {
+      (old self).would_complete(piece + later) == @would_complete(later)
+    }
+  }
+
   input = @carry + piece
   var runs = List<Run>(), at: Size = 0
   loop {
@@ -71,6 +85,18 @@ pub fn Decoder.feed(edit self, piece: [u8]) -> List<Run> {
           or @awaited.layout(@width).stream_has(input[at..] + later, channel, byte))
     }
 
+    invariant every later: [u8] {
+      (old self).would_take(piece + later)
+        == @awaited.layout(@width).is_well_formed(input[at..] + later)
+    }
+
+    invariant every later: [u8] {
+      (old self).would_complete(piece + later)
+        == @awaited.layout(@width).complete_until(input[at..] + later)
+    }
+
+    prove (old self).would_take(piece + [])
+      == @awaited.layout(@width).is_well_formed(input[at..] + [])
     if @awaited.is_empty() {
       header = parse_header(input[at..], @awaited.end) else break
       proof passing_a_header(@awaited, header, @width, input[at..])
@@ -108,6 +134,14 @@ fn parse_header(input: [u8], start: Instant) -> Header? {
     }
   }
 
+  claim every before: Layout {
+    if before.end == start {
+      succeeds
+        == (before.allows_header(input)
+          and if before.next(input) is some(next) { next.has_valid_channels() } else { true })
+    }
+  }
+
   if input.size < fixed_header_size { return none }
   end = Instant.of(input.load_le64(8)) else fail Rejection.format
   count = Int(input.load_le16(16))
@@ -123,6 +157,9 @@ fn parse_channels(list: [u8]) -> List<Channel> {
   claim if succeeds {
     result.size == list.size / 2 and every i, channel in result { channel == list.load_le16(2 * i) }
   }
+
+  spec numbers = range_list(0, list.size / 2).map(i => Int(list.le16(2 * i) else 0))
+  claim succeeds == (numbers.all_distinct(n => n) and every n in numbers { n < 4_096 })
 
   var channels = List<Channel>()
   for i in 0..list.size / 2 {
@@ -164,6 +201,14 @@ spec fn runs_have(runs: [Run], channel: Channel, byte: SampleByte) -> Bool {
   any run in runs { run.has(channel, byte) }
 }
 
-spec fn Decoder.would_find(self, later: [u8], channel: Channel, byte: SampleByte) -> Bool {
+pub spec fn Decoder.would_find(self, later: [u8], channel: Channel, byte: SampleByte) -> Bool {
   @awaited.layout(@width).stream_has(@carry + later, channel, byte)
+}
+
+pub spec fn Decoder.would_take(self, later: [u8]) -> Bool {
+  @awaited.layout(@width).is_well_formed(@carry + later)
+}
+
+pub spec fn Decoder.would_complete(self, later: [u8]) -> Int {
+  @awaited.layout(@width).complete_until(@carry + later)
 }

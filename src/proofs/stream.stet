@@ -44,10 +44,44 @@ proof fn frames_keep_byte(
   }
 }
 
+proof fn header_keeps_form(before: Layout, next: Layout, input: [u8], later: [u8]) {
+  spec size = 18 + 2 * next.channels.size
+
+  require before.start == before.end and before.next(input) == some(next) and size <= input.size
+  require before.allows_header(input) and next.has_valid_channels()
+
+  claim before.is_well_formed(input + later) == next.is_well_formed(input[size..] + later)
+  claim before.complete_until(input + later) == next.complete_until(input[size..] + later)
+
+  prove before.next(input + later) == some(next)
+  prove before.allows_header(input + later)
+}
+
+proof fn frames_keep_form(before: Layout, after: Layout, size: Int, input: [u8], later: [u8]) {
+  require after == Layout { ..before, start: after.start }
+  require before.start <= after.start <= before.end and before.width > 0
+  require size == (after.start - before.start) * (before.channels.size * before.width)
+  require 0 <= size <= input.size
+  claim before.is_well_formed(input + later) == after.is_well_formed(input[size..] + later)
+  claim before.complete_until(input + later) == after.complete_until(input[size..] + later)
+
+  prove before.frames_size() == size + after.frames_size()
+}
+
 proof fn passing_a_header(awaited: Header, next: Header, width: Width, input: [u8]) {
   require awaited.is_empty()
   require awaited.layout(width).next(input) == some(next.layout(width))
   require next.size() <= input.size
+  require awaited.layout(width).allows_header(input) and next.layout(width).has_valid_channels()
+  claim every later: [u8] {
+    awaited.layout(width).is_well_formed(input + later)
+        == next.layout(width).is_well_formed(input[next.size()..] + later)
+      and awaited.layout(width).complete_until(input + later)
+        == next.layout(width).complete_until(input[next.size()..] + later)
+  } by {
+    header_keeps_form(awaited.layout(width), next.layout(width), input, later)
+  }
+
   claim every later: [u8], channel: Channel, byte: SampleByte {
     awaited.layout(width).stream_has(input + later, channel, byte)
       == next.layout(width).stream_has(input[next.size()..] + later, channel, byte)
@@ -63,6 +97,14 @@ proof fn passing_frames(awaited: Header, run: Run, input: [u8]) {
 
   spec before = awaited.layout(run.width)
   spec after = Layout { ..before, start: run.header.end }
+  claim every later: [u8] {
+    before.is_well_formed(input + later) == after.is_well_formed(input[run.frames.size..] + later)
+      and before.complete_until(input + later)
+        == after.complete_until(input[run.frames.size..] + later)
+  } by {
+    frames_keep_form(before, after, run.frames.size, input, later)
+  }
+
   claim every later: [u8], channel: Channel, byte: SampleByte {
     before.stream_has(input + later, channel, byte)
       == (run.has(channel, byte)
