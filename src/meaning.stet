@@ -15,6 +15,9 @@ pub spec fn SampleByte.is_at(self, bytes: [u8], sample_offset: Int) -> Bool {
 // How the frames of one run are laid out.
 pub spec data Layout { start: Int, end: Int, channels: List<Int>, width: Int }
 
+// A recording begins as if a run had just ended at instant 0.
+pub spec fn beginning(width: Int) -> Layout { Layout { start: 0, end: 0, channels: [], width } }
+
 pub spec fn Layout.frames_size(self) -> Int { (@end - @start) * (@channels.size * @width) }
 
 pub spec fn Layout.column_has(self, frames: [u8], position: Int, byte: SampleByte) -> Bool {

@@ -1,7 +1,10 @@
 // One recording's progress, which is all that's needed to resume its upload.
+part proofs/recording
+
 import crc
 import server/store
 import ./batch { Batch }
+import ./meaning { SampleByte }
 import ./rejection { Rejection }
 import ./stream { Decoder, Run }
 import ./units { Channel, Instant, Width }
@@ -32,7 +35,11 @@ pub type Recording {
 
 pub Recording is store.Row
 
-pub fn Recording.new(width: Width) -> Recording { Recording { decoder: Decoder(width) } }
+pub fn Recording.new(width: Width) -> Recording {
+  claim every whole: [u8] { result.is_partway_through(whole) }
+
+  Recording { decoder: Decoder(width) }
+}
 
 // Checks the next piece, and returns the frames that it completes.
 pub fn Recording.accept(edit self, piece: Piece) -> List<Chunk> {
@@ -44,15 +51,41 @@ pub fn Recording.accept(edit self, piece: Piece) -> List<Chunk> {
       and @received == old @received + piece.bytes.size
   }
 
+  // A good piece is accepted, wherever it's cut, and no other is.
+  claim if (old @decoder).is_valid() {
+    succeeds
+      == (not old @is_finished
+        and piece.offset == old @received
+        and piece.checksum == crc.crc32(0, piece.bytes)
+        and (old @decoder).would_take(piece.bytes))
+  }
+
+  // The chunks have just the samples that the piece completes, once each and in order.
+  claim if succeeds { decodes_to(old @decoder, piece.bytes, result, @decoder) }
+  claim if succeeds { are_next(old @decoder, result, @decoder) }
+  claim @is_finished == old @is_finished
+
+  // A channel is listed once any of the chunks has it.
+  claim if succeeds {
+    every channel: Channel {
+      @channels.has(channel)
+        == ((old @channels).has(channel) or any chunk in result { chunk.has_channel(channel) })
+    }
+  }
+
+  // The size and the checksum that a client resumes from are those of all that it has sent.
+  claim every whole: [u8] {
+    if succeeds and (old self).is_partway_through(whole) and piece.is_part_of(whole) {
+      @is_partway_through(whole)
+    }
+  }
+
   if @is_finished { fail Rejection.finished }
   if piece.offset != @received { fail Rejection.offset }
   if piece.checksum != crc.crc32(0, piece.bytes) { fail Rejection.checksum }
 
-  var decoder = @decoder, chunks = List<Chunk>()
-  for part in piece.bytes.chunks(chunk_size) {
-    runs = decoder.feed(part)
-    if not runs.is_empty() { chunks.push(Chunk { end: decoder.complete_until(), runs }) }
-  }
+  var decoder = @decoder
+  chunks = decode(edit decoder, piece.bytes)
 
   @decoder = decoder
   @received += piece.bytes.size
@@ -60,6 +93,33 @@ pub fn Recording.accept(edit self, piece: Piece) -> List<Chunk> {
   @sample_bytes += chunks.sum(chunk => chunk.size())
   for chunk in chunks {
     for run in chunk.runs { @channels.extend(run.header.channels) }
+  }
+
+  chunks
+}
+
+// Returns a chunk for each part of the bytes that completes any frames.
+fn decode(edit decoder: Decoder, bytes: [u8]) -> List<Chunk> {
+  claim if (old decoder).is_valid() { succeeds == (old decoder).would_take(bytes) }
+  claim if succeeds { decodes_to(old decoder, bytes, result, decoder) }
+  claim if succeeds { are_next(old decoder, result, decoder) }
+
+  var chunks = List<Chunk>(), at: Size = 0
+  while at < bytes.size {
+    invariant at <= bytes.size
+    invariant decodes_to(old decoder, bytes[..at], chunks, decoder)
+    invariant are_next(old decoder, chunks, decoder)
+
+    part = bytes[at..].first_items(chunk_size)
+    spec before = decoder
+    spec earlier = chunks
+    proof rest_is_taken(old decoder, bytes, at, part.size, chunks, decoder)
+    runs = decoder.feed(part)
+    spec found = runs
+    if not runs.is_empty() { chunks.push(Chunk { end: decoder.complete_until(), runs }) }
+    proof one_more_part(old decoder, bytes[..at], earlier, before, part, found, chunks, decoder)
+    prove bytes[..at] + part == bytes[..at + part.size]
+    at += part.size
   }
 
   chunks
@@ -101,3 +161,72 @@ fn Recording.keeps_cut_bytes(self, earlier: Recording) -> Bool {
 }
 
 fn Recording.decoded_bytes(self) -> Int { @decoder.header_bytes + @sample_bytes }
+
+// ## For the claims
+
+pub spec fn Piece.is_part_of(self, whole: [u8]) -> Bool {
+  @offset + @bytes.size <= whole.size and whole[@offset..@offset + @bytes.size] == @bytes
+}
+
+// The progress is what it should be after the first `received` bytes of `whole`.
+pub spec fn Recording.is_partway_through(self, whole: [u8]) -> Bool {
+  beginning = meaning.beginning(@decoder.width)
+  @received <= whole.size
+    and @checksum == crc.crc32_of(0, whole[..@received])
+    and @decoder.would_take(whole[@received..]) == beginning.is_well_formed(whole)
+    and @decoder.would_complete(whole[@received..]) == beginning.complete_until(whole)
+}
+
+pub spec fn Chunk.has(self, channel: Channel, byte: SampleByte) -> Bool {
+  stream.runs_have(@runs, channel, byte)
+}
+
+spec fn Chunk.has_channel(self, channel: Channel) -> Bool {
+  any run in @runs { run.header.channels.has(channel) }
+}
+
+pub spec fn Chunk.is_valid(self, width: Int) -> Bool {
+  @start() < @end and stream.runs_fit(@runs, width, @start(), @end)
+}
+
+pub spec fn chunks_have(chunks: [Chunk], channel: Channel, byte: SampleByte) -> Bool {
+  any chunk in chunks { chunk.has(channel, byte) }
+}
+
+// Whatever input begins with `bytes`, taking `chunks` out of those hasn't changed what it means.
+pub spec fn decodes_to(before: Decoder, bytes: [u8], chunks: [Chunk], after: Decoder) -> Bool {
+  every input: [u8] {
+    if bytes.is_prefix_of(input) {
+      mean_the_same(before, input, chunks, after, input[bytes.size..])
+    }
+  }
+}
+
+pub spec fn mean_the_same(
+  before: Decoder,
+  input: [u8],
+  chunks: [Chunk],
+  after: Decoder,
+  rest: [u8],
+) -> Bool {
+  before.would_take(input) == after.would_take(rest)
+    and before.would_complete(input) == after.would_complete(rest)
+    and every channel: Channel, byte: SampleByte {
+      before.would_find(input, channel, byte)
+        == (chunks_have(chunks, channel, byte) or after.would_find(rest, channel, byte))
+    }
+}
+
+// The chunks are in order, and have only instants that became complete between the two decoders.
+pub spec fn are_next(before: Decoder, chunks: [Chunk], after: Decoder) -> Bool {
+  after.width == before.width
+    and before.complete_until() <= after.complete_until()
+    and if before.is_valid() {
+      after.is_valid() and every j, chunk in chunks {
+        chunk.is_valid(before.width)
+          and before.complete_until() <= chunk.start()
+          and chunk.end <= after.complete_until()
+          and every i in 0..j { chunks[i].end <= chunk.start() }
+      }
+    }
+}

@@ -63,6 +63,10 @@ pub fn Decoder.feed(edit self, piece: [u8]) -> List<Run> {
 
   // It takes just the pieces that keep to the format, wherever they're cut.
   claim succeeds == (old self).would_take(piece)
+  claim if fails {
+    every later: [u8] { not (old self).would_take(piece + later) }
+  }
+
   claim if succeeds {
     every later: [u8] { (old self).would_take(piece + later) == @would_take(later) }
   }
@@ -75,10 +79,24 @@ pub fn Decoder.feed(edit self, piece: [u8]) -> List<Run> {
     }
   }
 
+  // No instant comes twice or out of order.
+  claim if succeeds {
+    @width == old @width and (old self).complete_until() <= @complete_until()
+  }
+
+  claim if succeeds and (old self).is_valid() {
+    @is_valid() and runs_fit(result, @width, (old self).complete_until(), @complete_until())
+  }
+
   input = @carry + piece
   var runs = List<Run>(), at: Size = 0
   loop {
     invariant at <= input.size
+    invariant (old @awaited).start <= @awaited.start
+    invariant if (old self).is_valid() {
+      @awaited.has_no_repeats() and runs_fit(runs, @width, (old @awaited).start, @awaited.start)
+    }
+
     invariant every later: [u8], channel: Channel, byte: SampleByte {
       (old @awaited).layout(@width).stream_has(input + later, channel, byte)
         == (runs_have(runs, channel, byte)
@@ -98,6 +116,7 @@ pub fn Decoder.feed(edit self, piece: [u8]) -> List<Run> {
     prove (old self).would_take(piece + [])
       == @awaited.layout(@width).is_well_formed(input[at..] + [])
     if @awaited.is_empty() {
+      proof bad_header_stays_bad(@awaited.layout(@width), input[at..])
       header = parse_header(input[at..], @awaited.end) else break
       proof passing_a_header(@awaited, header, @width, input[at..])
       at += header.size()
@@ -197,7 +216,24 @@ pub spec fn Run.column_has(self, position: Int, byte: SampleByte) -> Bool {
   @header.layout(@width).column_has(@frames, position, byte)
 }
 
-spec fn runs_have(runs: [Run], channel: Channel, byte: SampleByte) -> Bool {
+pub spec fn Header.has_no_repeats(self) -> Bool { @channels.all_distinct(channel => channel) }
+
+pub spec fn Decoder.is_valid(self) -> Bool {
+  @awaited.has_no_repeats() and @would_take([]) and @would_complete([]) == @awaited.start
+}
+
+pub spec fn Run.fits(self, width: Int, from: Int, to: Int) -> Bool {
+  @width == width and from <= @header.start < @header.end <= to and @header.has_no_repeats()
+}
+
+// The runs are in order, don't overlap, and are all between `from` and `to`.
+pub spec fn runs_fit(runs: [Run], width: Int, from: Int, to: Int) -> Bool {
+  every j, run in runs {
+    run.fits(width, from, to) and every i in 0..j { runs[i].header.end <= run.header.start }
+  }
+}
+
+pub spec fn runs_have(runs: [Run], channel: Channel, byte: SampleByte) -> Bool {
   any run in runs { run.has(channel, byte) }
 }
 

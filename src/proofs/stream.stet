@@ -113,3 +113,15 @@ proof fn passing_frames(awaited: Header, run: Run, input: [u8]) {
     frames_keep_byte(awaited, run, input, later, channel, byte)
   }
 }
+
+proof fn bad_header_stays_bad(before: Layout, input: [u8]) {
+  spec is_good = before.allows_header(input)
+    and if before.next(input) is some(next) { next.has_valid_channels() } else { true }
+
+  require before.start == before.end
+
+  claim every later: [u8] { is_good or not before.is_well_formed(input + later) } by {
+    prove if before.next(input) is some(next) { before.next(input + later) == some(next) }
+    prove if before.allows_header(input + later) { before.allows_header(input) }
+  }
+}
