@@ -30,7 +30,20 @@ pub fn add_run(edit blocks: Map<Channel, Block>, run: Run) {
       == (blocks_have(old blocks, channel, byte) or run.has(channel, byte))
   }
 
+  // A run that comes after all that the blocks have keeps them in order.
+  claim every from: Int {
+    if comes_after(old blocks, from, run) { blocks_fit(blocks, run.width, from, run.header.end) }
+  }
+
   for position, channel in run.header.channels {
+    invariant every from: Int, other: Channel {
+      if comes_after(old blocks, from, run) and blocks.get(other) is some(block) {
+        block.fits(run.width, from, run.header.end)
+          and (run.header.channels[..position].has(other)
+            or block.fits(run.width, from, run.header.start))
+      }
+    }
+
     invariant every other: Channel, byte: SampleByte {
       blocks_have(blocks, other, byte)
         == (blocks_have(old blocks, other, byte) or any done in 0..position {
@@ -42,12 +55,37 @@ pub fn add_run(edit blocks: Map<Channel, Block>, run: Run) {
   }
 }
 
+// Returns a stretch for each of the runs in which the channel is on.
+pub fn stretches_of(runs: [Run], channel: Channel) -> List<Stretch> {
+  claim every width: Int, from: Int, to: Int {
+    if stream.runs_fit(runs, width, from, to) { stretches_fit(result, width, from, to) }
+  }
+
+  claim if every run in runs { run.header.has_no_repeats() } {
+    every byte: SampleByte {
+      stretches_have(result, byte) == stream.runs_have(runs, channel, byte)
+    }
+  }
+
+  runs.filter_map(run => stretch_of(run, channel))
+}
+
 // Returns none if the channel is off during the run.
-pub fn stretch_of(run: Run, channel: Channel) -> Stretch? {
+fn stretch_of(run: Run, channel: Channel) -> Stretch? {
   claim (result is not none) == run.header.channels.has(channel)
   claim if result is some(stretch) {
-    stretch.start == run.header.start and stretch.end == run.header.end and every byte: SampleByte {
-      if stretch.has(byte) { run.has(channel, byte) }
+    stretch.start == run.header.start
+      and stretch.end == run.header.end
+      and stretch.width == run.width
+      and every byte: SampleByte {
+        if stretch.has(byte) { run.has(channel, byte) }
+      }
+  }
+
+  // Nor is any byte lost. The decoder never gives a run that lists a channel twice.
+  claim if run.header.has_no_repeats() {
+    every byte: SampleByte {
+      (result is some(stretch) and stretch.has(byte)) == run.has(channel, byte)
     }
   }
 
@@ -60,6 +98,12 @@ pub fn clip(stretches: [Stretch], from: Instant, to: Instant) -> List<Stretch> {
     stretches_have(result, byte) == (from <= byte.instant < to and stretches_have(stretches, byte))
   }
 
+  claim every width: Int, start: Int, end: Int {
+    if stretches_fit(stretches, width, start, end) {
+      stretches_fit(result, width, max(start, from), min(end, to))
+    }
+  }
+
   stretches.filter_map(stretch => stretch.clip(from, to))
 }
 
@@ -68,6 +112,9 @@ pub fn Block.size(self) -> Int { @samples.size }
 
 pub fn Block.stretches(self) -> List<Stretch> {
   claim every byte: SampleByte { stretches_have(result, byte) == @has(byte) }
+  claim every width: Int, from: Int, to: Int {
+    if @fits(width, from, to) { stretches_fit(result, width, from, to) }
+  }
 
   @spans.map(span => {
     samples = @samples[span.offset..Int(span.end_offset(@width))]
@@ -78,6 +125,11 @@ pub fn Block.stretches(self) -> List<Stretch> {
 fn Block.add(edit self, stretch: Stretch) {
   require stretch.width == @width
   claim every byte: SampleByte { @has(byte) == ((old self).has(byte) or stretch.has(byte)) }
+  claim every from: Int {
+    if from <= stretch.start < stretch.end and (old self).fits(@width, from, stretch.start) {
+      @fits(@width, from, stretch.end)
+    }
+  }
 
   last = @spans.size - 1
   if last >= 0 and @spans[last].end == stretch.start {
@@ -94,6 +146,8 @@ fn Stretch.clip(self, from: Instant, to: Instant) -> Stretch? {
     (result is some(part) and part.has(byte)) == (from <= byte.instant < to and @has(byte))
   }
 
+  claim if result is some(part) { part.fits(@width, max(@start, from), min(@end, to)) }
+
   (start, end) = (max(@start, from), min(@end, to))
   if start >= end { return none }
   samples = @samples[(start - @start) * @width..(end - @start) * @width]
@@ -104,6 +158,9 @@ fn Stretch.clip(self, from: Instant, to: Instant) -> Stretch? {
 fn column(run: Run, position: Size) -> Stretch {
   require position < run.header.channels.size
   claim every byte: SampleByte { result.has(byte) == run.column_has(position, byte) }
+  claim result.start == run.header.start
+    and result.end == run.header.end
+    and result.width == run.width
 
   Run { header, width, frames } = run
   length = header.end - header.start
@@ -123,11 +180,11 @@ fn column(run: Run, position: Size) -> Stretch {
 
 // ## What each form of the data means, for the claims
 
-spec fn Stretch.has(self, byte: SampleByte) -> Bool {
+pub spec fn Stretch.has(self, byte: SampleByte) -> Bool {
   byte.is_within(@start, @end, @width) and byte.is_at(@samples, (byte.instant - @start) * @width)
 }
 
-spec fn stretches_have(stretches: [Stretch], byte: SampleByte) -> Bool {
+pub spec fn stretches_have(stretches: [Stretch], byte: SampleByte) -> Bool {
   any stretch in stretches { stretch.has(byte) }
 }
 
@@ -136,10 +193,39 @@ spec fn Span.has(self, samples: [u8], width: Int, byte: SampleByte) -> Bool {
     and byte.is_at(samples, @offset + (byte.instant - @start) * width)
 }
 
-spec fn Block.has(self, byte: SampleByte) -> Bool {
+pub spec fn Block.has(self, byte: SampleByte) -> Bool {
   any span in @spans { span.has(@samples, @width, byte) }
 }
 
-spec fn blocks_have(blocks: Map<Channel, Block>, channel: Channel, byte: SampleByte) -> Bool {
+pub spec fn blocks_have(blocks: Map<Channel, Block>, channel: Channel, byte: SampleByte) -> Bool {
   blocks.get(channel) is some(block) and block.has(byte)
+}
+
+// ## That nothing comes twice or out of order, and all of it is between `from` and `to`
+
+pub spec fn Stretch.fits(self, width: Int, from: Int, to: Int) -> Bool {
+  @width == width and from <= @start < @end <= to
+}
+
+pub spec fn stretches_fit(stretches: [Stretch], width: Int, from: Int, to: Int) -> Bool {
+  every j, stretch in stretches {
+    stretch.fits(width, from, to) and every i in 0..j { stretches[i].end <= stretch.start }
+  }
+}
+
+pub spec fn Block.fits(self, width: Int, from: Int, to: Int) -> Bool {
+  @width == width and every j, span in @spans {
+    from <= span.start < span.end <= to and every i in 0..j { @spans[i].end <= span.start }
+  }
+}
+
+pub spec fn blocks_fit(blocks: Map<Channel, Block>, width: Int, from: Int, to: Int) -> Bool {
+  every channel: Channel {
+    if blocks.get(channel) is some(block) { block.fits(width, from, to) }
+  }
+}
+
+pub spec fn comes_after(blocks: Map<Channel, Block>, from: Int, run: Run) -> Bool {
+  run.fits(run.width, from, run.header.end)
+    and blocks_fit(blocks, run.width, from, run.header.start)
 }

@@ -125,6 +125,5 @@ pub fn State.excerpt_after(self, name: Name, channel: Channel, instant: Instant)
 
   var later_chunks = @chunks.all().under(name).after((name, instant))
   chunk = (try later_chunks.next()).value()
-  stretches = chunk.runs.filter_map(run => blocks.stretch_of(run, channel))
-  Excerpt { stretches, end: chunk.end }
+  Excerpt { stretches: blocks.stretches_of(chunk.runs, channel), end: chunk.end }
 }
