@@ -23,8 +23,35 @@ data Span { start: Instant, end: Instant, offset: Size } where start <= end
 
 fn Span.end_offset(self, width: Width) -> i128 { @offset + (i128(@end) - @start) * width }
 
+pub fn add_runs(edit blocks: Map<Channel, Block>, runs: [Run]) {
+  claim every channel: Channel, byte: SampleByte {
+    blocks_have(blocks, channel, byte)
+      == (blocks_have(old blocks, channel, byte) or stream.runs_have(runs, channel, byte))
+  }
+
+  claim every width: Int, from: Int, start: Int, end: Int {
+    if from <= start <= end
+        and blocks_fit(old blocks, width, from, start)
+        and stream.runs_fit(runs, width, start, end) {
+      blocks_fit(blocks, width, from, end)
+    }
+  }
+
+  for i, run in runs {
+    invariant every width: Int, from: Int, start: Int, end: Int {
+      if from <= start <= end
+          and blocks_fit(old blocks, width, from, start)
+          and stream.runs_fit(runs, width, start, end) {
+        blocks_fit(blocks, width, from, if i == 0 { start } else { runs[i - 1].header.end })
+      }
+    }
+
+    add_run(edit blocks, run)
+  }
+}
+
 // Adds each of the run's samples to its channel's block.
-pub fn add_run(edit blocks: Map<Channel, Block>, run: Run) {
+fn add_run(edit blocks: Map<Channel, Block>, run: Run) {
   claim every channel: Channel, byte: SampleByte {
     blocks_have(blocks, channel, byte)
       == (blocks_have(old blocks, channel, byte) or run.has(channel, byte))
@@ -225,7 +252,7 @@ pub spec fn blocks_fit(blocks: Map<Channel, Block>, width: Int, from: Int, to: I
   }
 }
 
-pub spec fn comes_after(blocks: Map<Channel, Block>, from: Int, run: Run) -> Bool {
+spec fn comes_after(blocks: Map<Channel, Block>, from: Int, run: Run) -> Bool {
   run.fits(run.width, from, run.header.end)
     and blocks_fit(blocks, run.width, from, run.header.start)
 }

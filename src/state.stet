@@ -4,6 +4,7 @@ import server/saved_state
 import server/store
 import ./batch { Batch, Limits }
 import ./blocks { Block, Stretch }
+import ./meaning { SampleByte }
 import ./recording { Chunk, Piece, Recording }
 import ./rejection { Rejection }
 import ./units { Channel, Instant, Name, Width }
@@ -75,7 +76,10 @@ pub fn State.add_piece(edit self, name: Name, piece: Piece, limits: Limits = Lim
   for chunk in recording.accept(piece) {
     recording.batch.add_chunk(chunk.runs)
     @chunks.insert((name, chunk.end), chunk)
-    if recording.batch.is_full(limits) { @rearrange(name, edit recording) }
+    if recording.batch.is_full(limits) {
+      @rearrange(name)
+      recording.batch = Batch()
+    }
   }
 
   @recordings.put(name, recording)
@@ -85,23 +89,132 @@ pub fn State.add_piece(edit self, name: Name, piece: Piece, limits: Limits = Lim
 pub fn State.finish(edit self, name: Name, size: Size, checksum: u32) {
   var recording = @recording(name)
   recording.finish(size, checksum)
-  @rearrange(name, edit recording)
+  @rearrange(name)
+  recording.batch = Batch()
   @recordings.put(name, recording)
 }
 
 // Replaces all of a recording's chunks with one block for each channel that they have.
-fn State.rearrange(edit self, name: Name, edit recording: Recording) {
-  var by_channel = Map<Channel, Block>(), end: Instant = 0
-  for row in @chunks.all().under(name) {
-    chunk = row.value()
-    end = chunk.end
-    for run in chunk.runs { blocks.add_run(edit by_channel, run) }
+fn State.rearrange(edit self, name: Name) {
+  claim @differs_only_in(name, old self) and identical(@recordings, old @recordings)
+  claim every width: Width, until: Instant {
+    if (old self).is_in_order(name, width, until) { @is_in_order(name, width, until) }
   }
 
-  for channel, block in take by_channel { @blocks.insert((name, end, channel), block) }
-  for key in @chunks.all().under(name).keys() { @chunks.remove(key) }
+  claim every channel: Channel, byte: SampleByte {
+    @has(name, channel, byte) == (old self).has(name, channel, byte)
+  }
 
-  recording.batch = Batch()
+  (by_channel, end) = @chunks_as_blocks(name)
+  spec added = by_channel
+  @add_blocks(name, end, by_channel)
+  @remove_chunks(name)
+  prove every channel: Channel, byte: SampleByte {
+    if blocks.blocks_have(added, channel, byte) {
+      @blocks.row((name, end, channel)) is some(block) and block.has(byte)
+    }
+  }
+
+  prove every at: Instant, channel: Channel {
+    if (old @blocks).row((name, at, channel)) is some(block) {
+      identical(@blocks.row((name, at, channel)), some(block))
+    }
+  }
+}
+
+// Also returns the instant where the last chunk ends.
+fn State.chunks_as_blocks(self, name: Name) -> (Map<Channel, Block>, Instant) {
+  claim every channel: Channel, byte: SampleByte {
+    blocks.blocks_have(result.0, channel, byte) == @chunks_have(name, channel, byte)
+  }
+
+  claim result.0.is_empty() or @chunks.row((name, result.1)) is not none
+  claim every width: Width, from: Instant, until: Instant {
+    if @chunks_fit(name, width, from, until) { blocks.blocks_fit(result.0, width, from, result.1) }
+  }
+
+  var by_channel = Map<Channel, Block>(), end: Instant = 0
+  keys = @chunks.keys_in(:under(name))
+  for i, key in keys {
+    invariant if i == 0 { by_channel.is_empty() } else { end == keys[i - 1].1 }
+    invariant every channel: Channel, byte: SampleByte {
+      blocks.blocks_have(by_channel, channel, byte) == any done in 0..i {
+        @chunks.row(keys[done]) is some(chunk) and chunk.has(channel, byte)
+      }
+    }
+
+    invariant every width: Width, from: Instant, until: Instant {
+      if @chunks_fit(name, width, from, until) { blocks.blocks_fit(by_channel, width, from, end) }
+    }
+
+    chunk = @chunks.get(key) else panic("its key was just listed")
+    prove every width: Width, from: Instant, until: Instant {
+      if @chunks_fit(name, width, from, until) {
+        from <= chunk.start() < chunk.end
+          and chunk.end == key.1
+          and blocks.blocks_fit(by_channel, width, from, chunk.start())
+          and chunk.is_valid(width)
+      }
+    }
+
+    blocks.add_runs(edit by_channel, chunk.runs)
+    end = key.1
+  }
+
+  (by_channel, end)
+}
+
+fn State.add_blocks(edit self, name: Name, end: Instant, take by_channel: Map<Channel, Block>) {
+  claim identical(@chunks, old @chunks) and identical(@recordings, old @recordings)
+  claim every other: Name, at: Instant, channel: Channel {
+    if other == name and at == end and (old by_channel).has(channel) {
+      (old @blocks).row((other, at, channel)) is none
+        and identical(@blocks.row((other, at, channel)), (old by_channel).get(channel))
+    } else {
+      identical(@blocks.row((other, at, channel)), (old @blocks).row((other, at, channel)))
+    }
+  }
+
+  channels = by_channel.keys()
+  for i, channel in channels {
+    invariant every each: Channel {
+      channels[..i].has(each) or identical(by_channel.get(each), (old by_channel).get(each))
+    }
+
+    invariant every other: Name, at: Instant, each: Channel {
+      if other == name and at == end and channels[..i].has(each) {
+        (old @blocks).row((other, at, each)) is none
+          and identical(@blocks.row((other, at, each)), (old by_channel).get(each))
+      } else {
+        identical(@blocks.row((other, at, each)), (old @blocks).row((other, at, each)))
+      }
+    }
+
+    block = by_channel.swap_remove(channel) else panic("its key was just listed")
+    @blocks.insert((name, end, channel), block)
+  }
+}
+
+fn State.remove_chunks(edit self, name: Name) {
+  claim identical(@blocks, old @blocks) and identical(@recordings, old @recordings)
+  claim every other: Name, end: Instant {
+    identical(
+      @chunks.row((other, end)),
+      if other == name { none } else { (old @chunks).row((other, end)) },
+    )
+  }
+
+  keys = @chunks.keys_in(:under(name))
+  for i, key in keys {
+    invariant every other: Name, end: Instant {
+      identical(
+        @chunks.row((other, end)),
+        if keys[..i].has((other, end)) { none } else { (old @chunks).row((other, end)) },
+      )
+    }
+
+    @chunks.remove(key)
+  }
 }
 
 // ## Reading
@@ -126,4 +239,72 @@ pub fn State.excerpt_after(self, name: Name, channel: Channel, instant: Instant)
   var later_chunks = @chunks.all().under(name).after((name, instant))
   chunk = (try later_chunks.next()).value()
   Excerpt { stretches: blocks.stretches_of(chunk.runs, channel), end: chunk.end }
+}
+
+// ## What the tables mean, for the claims
+
+pub spec fn State.has(self, name: Name, channel: Channel, byte: SampleByte) -> Bool {
+  @chunks_have(name, channel, byte) or @blocks_have(name, channel, byte)
+}
+
+spec fn State.chunks_have(self, name: Name, channel: Channel, byte: SampleByte) -> Bool {
+  any end: Instant {
+    @chunks.row((name, end)) is some(chunk) and chunk.has(channel, byte)
+  }
+}
+
+spec fn State.blocks_have(self, name: Name, channel: Channel, byte: SampleByte) -> Bool {
+  any end: Instant {
+    @blocks.row((name, end, channel)) is some(block) and block.has(byte)
+  }
+}
+
+// First come the batches and then the chunks, each within its own period, and none after `until`.
+spec fn State.is_in_order(self, name: Name, width: Width, until: Instant) -> Bool {
+  @blocks_fit(name, width, until)
+    and @chunks_fit(name, width, 0, until)
+    and every end: Instant, channel: Channel {
+      if @blocks.row((name, end, channel)) is not none { @chunks_fit(name, width, end, until) }
+    }
+}
+
+spec fn State.chunks_fit(self, name: Name, width: Width, from: Instant, until: Instant) -> Bool {
+  every end: Instant {
+    if @chunks.row((name, end)) is some(chunk) {
+      chunk.is_valid(width)
+        and from <= chunk.start()
+        and chunk.end == end
+        and end <= until
+        and every earlier: Instant {
+          if earlier < end and @chunks.row((name, earlier)) is not none { earlier <= chunk.start() }
+        }
+    }
+  }
+}
+
+spec fn State.blocks_fit(self, name: Name, width: Width, until: Instant) -> Bool {
+  every end: Instant, channel: Channel {
+    if @blocks.row((name, end, channel)) is some(block) {
+      block.fits(width, 0, end) and end <= until and every earlier: Instant, other: Channel {
+        if earlier < end and @blocks.row((name, earlier, other)) is not none {
+          block.fits(width, earlier, end)
+        }
+      }
+    }
+  }
+}
+
+// Every other recording has just the rows that it had.
+pub spec fn State.differs_only_in(self, name: Name, before: State) -> Bool {
+  every other: Name { other == name or @has_same_rows(other, before) }
+}
+
+spec fn State.has_same_rows(self, name: Name, before: State) -> Bool {
+  identical(@recordings.row(name), before.recordings.row(name))
+    and every end: Instant {
+      identical(@chunks.row((name, end)), before.chunks.row((name, end)))
+    }
+    and every end: Instant, channel: Channel {
+      identical(@blocks.row((name, end, channel)), before.blocks.row((name, end, channel)))
+    }
 }
