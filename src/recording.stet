@@ -53,11 +53,15 @@ pub fn Recording.accept(edit self, piece: Piece) -> List<Chunk> {
 
   // A good piece is accepted, wherever it's cut, and no other is.
   claim if (old @decoder).is_valid() {
-    succeeds
-      == (not old @is_finished
-        and piece.offset == old @received
-        and piece.checksum == crc.crc32(0, piece.bytes)
-        and (old @decoder).would_take(piece.bytes))
+    succeeds == ((old self).awaits(piece) and (old @decoder).would_take(piece.bytes))
+  }
+
+  claim every rest: [u8] {
+    if (old self).awaits(piece)
+        and piece.bytes.is_prefix_of(rest)
+        and (old @decoder).would_take(rest) {
+      succeeds
+    }
   }
 
   // The chunks have just the samples that the piece completes, once each and in order.
@@ -101,6 +105,10 @@ pub fn Recording.accept(edit self, piece: Piece) -> List<Chunk> {
 // Returns a chunk for each part of the bytes that completes any frames.
 fn decode(edit decoder: Decoder, bytes: [u8]) -> List<Chunk> {
   claim if (old decoder).is_valid() { succeeds == (old decoder).would_take(bytes) }
+  claim every input: [u8] {
+    if bytes.is_prefix_of(input) and (old decoder).would_take(input) { succeeds }
+  }
+
   claim if succeeds { decodes_to(old decoder, bytes, result, decoder) }
   claim if succeeds { are_next(old decoder, result, decoder) }
 
@@ -168,6 +176,10 @@ pub spec fn Piece.is_part_of(self, whole: [u8]) -> Bool {
   @offset + @bytes.size <= whole.size and whole[@offset..@offset + @bytes.size] == @bytes
 }
 
+pub spec fn Recording.awaits(self, piece: Piece) -> Bool {
+  not @is_finished and piece.offset == @received and piece.checksum == crc.crc32_of(0, piece.bytes)
+}
+
 // The progress is what it should be after the first `received` bytes of `whole`.
 pub spec fn Recording.is_partway_through(self, whole: [u8]) -> Bool {
   beginning = meaning.beginning(@decoder.width)
@@ -222,11 +234,16 @@ pub spec fn are_next(before: Decoder, chunks: [Chunk], after: Decoder) -> Bool {
   after.width == before.width
     and before.complete_until() <= after.complete_until()
     and if before.is_valid() {
-      after.is_valid() and every j, chunk in chunks {
-        chunk.is_valid(before.width)
-          and before.complete_until() <= chunk.start()
-          and chunk.end <= after.complete_until()
-          and every i in 0..j { chunks[i].end <= chunk.start() }
-      }
+      after.is_valid()
+        and chunks_fit(chunks, before.width, before.complete_until(), after.complete_until())
     }
+}
+
+pub spec fn chunks_fit(chunks: [Chunk], width: Int, from: Int, until: Int) -> Bool {
+  from <= until and every j, chunk in chunks {
+    chunk.is_valid(width)
+      and from <= chunk.start()
+      and chunk.end <= until
+      and every i in 0..j { chunks[i].end <= chunk.start() }
+  }
 }

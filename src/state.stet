@@ -5,7 +5,7 @@ import server/store
 import ./batch { Batch, Limits }
 import ./blocks { Block, Stretch }
 import ./meaning { SampleByte }
-import ./recording { Chunk, Piece, Recording }
+import ./recording { Chunk, Piece, Recording, chunks_fit, chunks_have }
 import ./rejection { Rejection }
 import ./units { Channel, Instant, Name, Width }
 
@@ -24,7 +24,11 @@ pub State is store.Tables
 
 pub const database = saved_state.Database<State>.new()
 
-pub fn State.new() -> State { State {} }
+pub fn State.new() -> State {
+  claim every name: Name { result.is_valid(name) }
+
+  State {}
+}
 
 pub State is saved_state.Stored {
   fn rules(before: State, after: State, edit tx: saved_state.Tx) {
@@ -66,32 +70,160 @@ fn State.complete_until(self, name: Name) -> Instant {
 // ## Uploading
 
 pub fn State.create(edit self, name: Name, width: Width) {
+  claim succeeds == ((old @recordings).row(name) is none)
+  claim if succeeds {
+    @progress(name) is some(made)
+      and made.decoder.width == width
+      and made.received == 0
+      and not made.is_finished
+  }
+
+  claim if fails { identical(self, old self) }
+  claim @differs_only_in(name, old self)
+  claim every whole: [u8] {
+    if succeeds and (old self).is_valid(name) { @holds_start_of(name, whole) }
+  }
+
+  claim if (old self).is_valid(name) { @is_valid(name) }
+
   if @recordings.has(name) { fail Rejection.exists }
   @recordings.insert(name, Recording(width))
 }
 
 // Returns the number of bytes that the recording now has.
 pub fn State.add_piece(edit self, name: Name, piece: Piece, limits: Limits = Limits {}) -> Size {
-  var recording = @recording(name)
-  for chunk in recording.accept(piece) {
-    recording.batch.add_chunk(chunk.runs)
-    @chunks.insert((name, chunk.end), chunk)
-    if recording.batch.is_full(limits) {
-      @rearrange(name)
-      recording.batch = Batch()
+  // After each piece, wherever it's cut, the tables hold just what has been uploaded.
+  claim every whole: [u8] {
+    if succeeds and (old self).holds_start_of(name, whole) and piece.is_part_of(whole) {
+      @holds_start_of(name, whole)
     }
   }
 
+  // The next piece of a well-formed recording is never refused.
+  claim every whole: [u8] {
+    if (old self).holds_start_of(name, whole)
+        and piece.is_part_of(whole)
+        and (old self).progress(name) is some(earlier)
+        and earlier.awaits(piece)
+        and meaning.beginning(earlier.decoder.width).is_well_formed(whole) {
+      succeeds
+    }
+  }
+
+  claim if succeeds {
+    (old self).progress(name) is some(earlier)
+      and earlier.awaits(piece)
+      and @progress(name) is some(later)
+      and later.decoder.width == earlier.decoder.width
+      and not later.is_finished
+      and result == later.received
+      and result == piece.offset + piece.bytes.size
+  }
+
+  claim if fails { identical(self, old self) }
+  claim @differs_only_in(name, old self)
+  claim if (old self).is_valid(name) { @is_valid(name) }
+
+  var recording = @recording(name)
+  spec before = recording.decoder
+  chunks = recording.accept(piece)
+  spec added = chunks
+  @add_chunks(name, chunks, edit recording.batch, limits)
+  spec stored = self
+  prove if (old self).is_valid(name) {
+    @is_in_order(name, before.width, recording.decoder.complete_until())
+  }
+
   @recordings.put(name, recording)
+  prove every channel: Channel, byte: SampleByte {
+    @has(name, channel, byte)
+      == ((old self).has(name, channel, byte) or chunks_have(added, channel, byte))
+  }
+
   recording.received
 }
 
 pub fn State.finish(edit self, name: Name, size: Size, checksum: u32) {
+  claim every whole: [u8] {
+    if (old self).holds_start_of(name, whole) { @holds_start_of(name, whole) }
+  }
+
+  claim if succeeds {
+    (old self).progress(name) is some(earlier)
+      and @progress(name) is some(later)
+      and later.is_finished
+      and later.decoder == earlier.decoder
+      and later.received == earlier.received
+  }
+
+  claim if fails { identical(self, old self) }
+  claim @differs_only_in(name, old self)
+  claim if (old self).is_valid(name) { @is_valid(name) }
+
   var recording = @recording(name)
   recording.finish(size, checksum)
   @rearrange(name)
   recording.batch = Batch()
   @recordings.put(name, recording)
+}
+
+fn State.add_chunks(
+  edit self,
+  name: Name,
+  take chunks: List<Chunk>,
+  edit batch: Batch,
+  limits: Limits,
+) {
+  claim @differs_only_in(name, old self) and identical(@recordings, old @recordings)
+  claim every width: Width, from: Instant, until: Instant {
+    if (old self).is_in_order(name, width, from) and chunks_fit(old chunks, width, from, until) {
+      @is_in_order(name, width, until)
+    }
+  }
+
+  claim every channel: Channel, byte: SampleByte {
+    @has(name, channel, byte)
+      == ((old self).has(name, channel, byte) or chunks_have(old chunks, channel, byte))
+  }
+
+  for i, chunk in take chunks {
+    invariant @differs_only_in(name, old self) and identical(@recordings, old @recordings)
+    invariant every width: Width, from: Instant, until: Instant {
+      if (old self).is_in_order(name, width, from) and chunks_fit(old chunks, width, from, until) {
+        @is_in_order(name, width, if i == 0 { from } else { (old chunks)[i - 1].end })
+      }
+    }
+
+    invariant every channel: Channel, byte: SampleByte {
+      @has(name, channel, byte)
+        == ((old self).has(name, channel, byte) or chunks_have((old chunks)[..i], channel, byte))
+    }
+
+    batch.add_chunk(chunk.runs)
+    @add_chunk(name, chunk)
+    if batch.is_full(limits) {
+      @rearrange(name)
+      batch = Batch()
+    }
+  }
+}
+
+fn State.add_chunk(edit self, name: Name, take chunk: Chunk) {
+  claim @differs_only_in(name, old self) and identical(@recordings, old @recordings)
+  claim every width: Width, until: Instant {
+    if (old self).is_in_order(name, width, until)
+        and until <= (old chunk).start()
+        and (old chunk).is_valid(width) {
+      @is_in_order(name, width, (old chunk).end)
+    }
+  }
+
+  claim every channel: Channel, byte: SampleByte {
+    @has(name, channel, byte)
+      == ((old self).has(name, channel, byte) or (old chunk).has(channel, byte))
+  }
+
+  @chunks.insert((name, chunk.end), chunk)
 }
 
 // Replaces all of a recording's chunks with one block for each channel that they have.
@@ -242,6 +374,34 @@ pub fn State.excerpt_after(self, name: Name, channel: Channel, instant: Instant)
 }
 
 // ## What the tables mean, for the claims
+
+pub spec fn State.progress(self, name: Name) -> Recording? { @recordings.row(name) }
+
+// The recording is as it should be after its first `received` bytes, if `whole` is all that it will
+// ever be sent: the samples in `whole` are just those that are stored, and those still to be
+// decoded.
+pub spec fn State.holds_start_of(self, name: Name, whole: [u8]) -> Bool {
+  recording = @progress(name) else return false
+  @is_valid(name)
+    and recording.is_partway_through(whole)
+    and every channel: Channel, byte: SampleByte {
+      meaning.beginning(recording.decoder.width).stream_has(whole, channel, byte)
+        == (@has(name, channel, byte)
+          or recording.decoder.would_find(whole[recording.received..], channel, byte))
+    }
+}
+
+pub spec fn State.is_valid(self, name: Name) -> Bool {
+  decoder = @progress(name)?.decoder else return @has_no_samples(name)
+  decoder.is_valid() and @is_in_order(name, decoder.width, decoder.complete_until())
+}
+
+spec fn State.has_no_samples(self, name: Name) -> Bool {
+  every end: Instant {
+    @chunks.row((name, end)) is none
+      and every channel: Channel { @blocks.row((name, end, channel)) is none }
+  }
+}
 
 pub spec fn State.has(self, name: Name, channel: Channel, byte: SampleByte) -> Bool {
   @chunks_have(name, channel, byte) or @blocks_have(name, channel, byte)

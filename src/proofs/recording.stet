@@ -10,9 +10,15 @@ proof fn rest_is_taken(
   now: Decoder,
 ) {
   require at + size <= bytes.size and decodes_to(first, bytes[..at], chunks, now)
-  claim first.would_take(bytes) == now.would_take(bytes[at..at + size] + bytes[at + size..])
-
-  prove mean_the_same(first, bytes, chunks, now, bytes[at..])
+  claim every input: [u8] {
+    if bytes.is_prefix_of(input) {
+      first.would_take(input) == now.would_take(bytes[at..at + size] + input[at + size..])
+    }
+  } by {
+    prove bytes[..at].is_prefix_of(input)
+    prove mean_the_same(first, input, chunks, now, input[at..])
+    prove input[at..] == bytes[at..at + size] + input[at + size..]
+  }
 }
 
 proof fn one_more_part(
