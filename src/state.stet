@@ -361,19 +361,74 @@ pub data Excerpt { stretches: List<Stretch>, end: Instant }
 // Reads the first batch or chunk that ends after `instant`. There may be none even if the instant
 // is complete, because a batch in which every channel was off leaves no blocks.
 pub fn State.excerpt_after(self, name: Name, channel: Channel, instant: Instant) -> Excerpt? {
-  var later_blocks = @blocks.all().under(name).after((name, instant))
-  if later_blocks.next() is some(row) {
-    (_, end, _) = row.key()
+  claim if @is_valid(name) and @finds_batches() and @progress(name) is some(recording) {
+    if result is some(excerpt) {
+      instant < excerpt.end
+        and blocks.stretches_fit(excerpt.stretches, recording.decoder.width, 0, excerpt.end)
+        and every byte: SampleByte {
+          if instant <= byte.instant < excerpt.end {
+            blocks.stretches_have(excerpt.stretches, byte) == @has(name, channel, byte)
+          }
+        }
+    } else {
+      every byte: SampleByte { byte.instant < instant or not @has(name, channel, byte) }
+    }
+  }
+
+  if @batch_end_after(name, instant) is some(end) {
     block = @blocks.get((name, end, channel)) else return Excerpt { stretches: [], end }
     return Excerpt { stretches: block.stretches(), end }
   }
 
+  (end, chunk) = try @chunk_after(name, instant)
+  Excerpt { stretches: blocks.stretches_of(chunk.runs, channel), end }
+}
+
+fn State.batch_end_after(self, name: Name, instant: Instant) -> Instant? {
+  var later_blocks = @blocks.all().under(name).after((name, instant))
+  (_, end, _) = (try later_blocks.next()).key()
+  end
+}
+
+fn State.chunk_after(self, name: Name, instant: Instant) -> (Instant, Chunk)? {
+  claim if result is some((end, chunk)) {
+    instant < end and identical(@chunks.row((name, end)), some(chunk))
+  }
+
+  claim every later: Instant {
+    if instant < later and @chunks.row((name, later)) is not none {
+      result is some((end, _)) and end <= later
+    }
+  }
+
   var later_chunks = @chunks.all().under(name).after((name, instant))
-  chunk = (try later_chunks.next()).value()
-  Excerpt { stretches: blocks.stretches_of(chunk.runs, channel), end: chunk.end }
+  row = try later_chunks.next()
+  (row.key().1, row.value())
 }
 
 // ## What the tables mean, for the claims
+
+// The claims about reading suppose this, and state.tests checks it. The prover doesn't know which
+// rows `after` keeps when a key has three parts.
+pub spec fn State.finds_batches(self) -> Bool {
+  every State.batch_end_after(_, name, instant) returned found {
+    @is_next_batch(name, instant, found)
+  }
+}
+
+spec fn State.is_next_batch(self, name: Name, instant: Instant, found: Instant?) -> Bool {
+  is_a_later_batch = if found is some(end) {
+    instant < end and any channel: Channel { @blocks.row((name, end, channel)) is not none }
+  } else {
+    true
+  }
+
+  is_a_later_batch and every later: Instant, channel: Channel {
+    if instant < later and @blocks.row((name, later, channel)) is not none {
+      found is some(end) and end <= later
+    }
+  }
+}
 
 pub spec fn State.progress(self, name: Name) -> Recording? { @recordings.row(name) }
 

@@ -1,5 +1,5 @@
 import crc
-import ./model { Period, Rig }
+import ./model { Period, Pick, Rig }
 
 fn state_with(rig: Rig, piece_size: Int) -> State {
   var state = State.new(), offset: Size = 0
@@ -58,6 +58,30 @@ test "recordings are listed 100 at a time" {
   for number in 100..=200 { state.create("{number}", 2) }
   expect state.names_after(none).size == 100
   expect state.names_after("199") == ["200"]
+}
+
+// The proofs about reading suppose this (`State.finds_batches`).
+test "the next batch is the recording's first that ends after the instant" (
+  picks: List<(Pick, Pick, Pick)>,
+) {
+  names: List<Name> = ["dis", "dish", "dish-", "dish2"]
+  ends: List<Instant> = [1, 255, 256, Int.max_value()]
+  keys = picks.map(
+    ((name, end, channel)) => (names[name], ends[end], Channel(model.drawn_channels[channel]))
+  )
+  var finished = state_with(steady_rig(1, 1), 100)
+  finish_dish(edit finished)
+  any_block = finished.blocks.all().values()[0]
+
+  var state = State.new()
+  for key in keys { state.blocks.put(key, any_block) }
+
+  for name in names {
+    for instant in ends + ends.map(end => Instant(end - 1)) {
+      later_ends = keys.filter(key => key.0 == name and key.1 > instant).map(key => key.1)
+      expect state.batch_end_after(name, instant) == later_ends.min()
+    }
+  }
 }
 
 // ## The rules, broken on purpose
