@@ -56,6 +56,11 @@ pub State is saved_state.Stored {
     stored = after.chunks.total_change(before.chunks, chunk => chunk.size())
       + after.blocks.total_change(before.blocks, block => block.size())
     tx.guard_rule("as many samples are stored as were decoded", stored == decoded)
+
+    // No change, even one that's added later, alters what's stored for a complete instant.
+    if not tx.skips_proof {
+      proved require every name: Name { after.extends(name, before) }
+    }
   }
 }
 
@@ -84,7 +89,7 @@ pub fn State.create(edit self, name: Name, width: Width) {
     if succeeds and (old self).is_valid(name) { @holds_start_of(name, whole) }
   }
 
-  claim if (old self).is_valid(name) { @is_valid(name) }
+  claim @extends(name, old self)
 
   if @recordings.has(name) { fail Rejection.exists }
   @recordings.insert(name, Recording(width))
@@ -122,7 +127,7 @@ pub fn State.add_piece(edit self, name: Name, piece: Piece, limits: Limits = Lim
 
   claim if fails { identical(self, old self) }
   claim @differs_only_in(name, old self)
-  claim if (old self).is_valid(name) { @is_valid(name) }
+  claim @extends(name, old self)
 
   var recording = @recording(name)
   spec before = recording.decoder
@@ -158,7 +163,7 @@ pub fn State.finish(edit self, name: Name, size: Size, checksum: u32) {
 
   claim if fails { identical(self, old self) }
   claim @differs_only_in(name, old self)
-  claim if (old self).is_valid(name) { @is_valid(name) }
+  claim @extends(name, old self)
 
   var recording = @recording(name)
   recording.finish(size, checksum)
@@ -449,6 +454,30 @@ pub spec fn State.holds_start_of(self, name: Name, whole: [u8]) -> Bool {
 pub spec fn State.is_valid(self, name: Name) -> Bool {
   decoder = @progress(name)?.decoder else return @has_no_samples(name)
   decoder.is_valid() and @is_in_order(name, decoder.width, decoder.complete_until())
+}
+
+// The recording is still valid, and has the same samples and gaps wherever it was complete.
+pub spec fn State.extends(self, name: Name, before: State) -> Bool {
+  was_complete_until = before.progress(name)?.decoder.complete_until() else 0
+  if before.is_valid(name) {
+    @is_valid(name)
+      and was_complete_until <= (@progress(name)?.decoder.complete_until() else 0)
+      and every channel: Channel, byte: SampleByte {
+        if byte.instant < was_complete_until {
+          @has(name, channel, byte) == before.has(name, channel, byte)
+        }
+      }
+  }
+}
+
+// So the claims about one recording still hold after a change to another.
+pub proof fn same_rows_mean_the_same(after: State, name: Name, before: State) {
+  about after.has_same_rows(name, before)
+  claim if after.has_same_rows(name, before) {
+    after.extends(name, before) and every whole: [u8] {
+      if before.holds_start_of(name, whole) { after.holds_start_of(name, whole) }
+    }
+  }
 }
 
 spec fn State.has_no_samples(self, name: Name) -> Bool {
