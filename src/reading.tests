@@ -1,8 +1,10 @@
 // These tests upload to a State, read it back, and compare what they get with the model.
 import crc
+import server/saved_state
 import ./batch { Limits }
 import ./model { DrawnPeriod, Length, PieceSize, Rig }
 import ./recording { Piece }
+import ./rejection { Rejection }
 import ./units { Width }
 
 // Reads every channel, and expects just the rig's samples and gaps, up to `complete_until`.
@@ -32,9 +34,19 @@ fn expect_reads(state: State, rig: Rig, from: Instant, to: Instant, complete_unt
   }
 }
 
+// Makes a change, which the checks on every write have to allow.
+fn change(edit state: State, apply: fn(edit State) fails Rejection) {
+  before = copy state
+  apply(edit state)
+  var tx = saved_state.fake_tx("", Moment.epoch())
+  saved_state.run_rules(before, state, edit tx)
+  expect tx.broken_rule is none
+}
+
 fn upload(edit state: State, name: Name, bytes: [u8], limits: Limits) {
   offset = state.recording(name).received
-  _ = state.add_piece(name, Piece { offset, checksum: crc.crc32(0, bytes), bytes }, limits)
+  piece = Piece { offset, checksum: crc.crc32(0, bytes), bytes }
+  change(edit state, draft => _ = draft.add_piece(name, piece, limits))
 }
 
 test "after each piece, every channel reads as it was recorded" (
@@ -63,5 +75,9 @@ test "after each piece, every channel reads as it was recorded" (
     expect_reads(state, rig, from, from + length, complete_until)
   }
 
+  expect_reads(state, rig, 0, Int.max_value(), rig.length())
+
+  whole = rig.stream()
+  change(edit state, draft => draft.finish("dish", whole.size, crc.crc32(0, whole)))
   expect_reads(state, rig, 0, Int.max_value(), rig.length())
 }
