@@ -95,7 +95,6 @@ pub fn Cursor.move_past(edit self, excerpt: Excerpt) -> List<Part> {
     }
   } by {
     prove blocks.stretches_fit(stretches, width, max(0, @from), min(excerpt.end, @to))
-    prove blocks.stretches_fit(stretches, width, old @sent_until, until)
     parts_are_true(width, whole, @channel, stretches, parts, old @sent_until, until)
   }
 

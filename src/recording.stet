@@ -95,11 +95,19 @@ pub fn Recording.accept(edit self, piece: Piece) -> List<Chunk> {
   @received += piece.bytes.size
   @checksum = crc.crc32(@checksum, piece.bytes)
   @sample_bytes += chunks.sum(chunk => chunk.size())
-  for chunk in chunks {
-    for run in chunk.runs { @channels.extend(run.header.channels) }
+  add_channels(edit @channels, chunks)
+  chunks
+}
+
+fn add_channels(edit channels: Set<Channel>, chunks: [Chunk]) {
+  claim every channel: Channel {
+    channels.has(channel)
+      == ((old channels).has(channel) or any chunk in chunks { chunk.has_channel(channel) })
   }
 
-  chunks
+  for chunk in chunks {
+    for run in chunk.runs { channels.extend(run.header.channels) }
+  }
 }
 
 // Returns a chunk for each part of the bytes that completes any frames.
@@ -114,9 +122,8 @@ fn decode(edit decoder: Decoder, bytes: [u8]) -> List<Chunk> {
 
   var chunks = List<Chunk>(), at: Size = 0
   while at < bytes.size {
-    invariant at <= bytes.size
-    invariant decodes_to(old decoder, bytes[..at], chunks, decoder)
-    invariant are_next(old decoder, chunks, decoder)
+    // The chunks so far are what the bytes so far would give if they were fed at once.
+    invariant at <= bytes.size and decodes_to(old decoder, bytes[..at], chunks, decoder)
 
     part = bytes[at..].first_items(chunk_size)
     spec before = decoder
@@ -126,7 +133,6 @@ fn decode(edit decoder: Decoder, bytes: [u8]) -> List<Chunk> {
     spec found = runs
     if not runs.is_empty() { chunks.push(Chunk { end: decoder.complete_until(), runs }) }
     proof one_more_part(old decoder, bytes[..at], earlier, before, part, found, chunks, decoder)
-    prove bytes[..at] + part == bytes[..at + part.size]
     at += part.size
   }
 

@@ -194,16 +194,10 @@ fn State.add_chunks(
   }
 
   for i, chunk in take chunks {
-    invariant @differs_only_in(name, old self) and identical(@recordings, old @recordings)
     invariant every width: Width, from: Instant, until: Instant {
       if (old self).is_in_order(name, width, from) and chunks_fit(old chunks, width, from, until) {
         @is_in_order(name, width, if i == 0 { from } else { (old chunks)[i - 1].end })
       }
-    }
-
-    invariant every channel: Channel, byte: SampleByte {
-      @has(name, channel, byte)
-        == ((old self).has(name, channel, byte) or chunks_have((old chunks)[..i], channel, byte))
     }
 
     batch.add_chunk(chunk.runs)

@@ -14,10 +14,6 @@ proof fn rest_is_taken(
     if bytes.is_prefix_of(input) {
       first.would_take(input) == now.would_take(bytes[at..at + size] + input[at + size..])
     }
-  } by {
-    prove bytes[..at].is_prefix_of(input)
-    prove mean_the_same(first, input, chunks, now, input[at..])
-    prove input[at..] == bytes[at..at + size] + input[at + size..]
   }
 }
 
@@ -48,15 +44,4 @@ proof fn one_more_part(
   }
 
   claim decodes_to(first, done + part, chunks, after)
-
-  spec size = done.size + part.size
-  prove every input: [u8] {
-    if (done + part).is_prefix_of(input) {
-      mean_the_same(first, input, chunks, after, input[size..])
-    }
-  } by {
-    prove done.is_prefix_of(input)
-    prove input[done.size..] == part + input[size..]
-    prove mean_the_same(first, input, earlier, before, input[done.size..])
-  }
 }

@@ -54,7 +54,6 @@ proof fn header_keeps_form(before: Layout, next: Layout, input: [u8], later: [u8
   claim before.complete_until(input + later) == next.complete_until(input[size..] + later)
 
   prove before.next(input + later) == some(next)
-  prove before.allows_header(input + later)
 }
 
 proof fn frames_keep_form(before: Layout, after: Layout, size: Int, input: [u8], later: [u8]) {
@@ -122,6 +121,5 @@ proof fn bad_header_stays_bad(before: Layout, input: [u8]) {
 
   claim every later: [u8] { is_good or not before.is_well_formed(input + later) } by {
     prove if before.next(input) is some(next) { before.next(input + later) == some(next) }
-    prove if before.allows_header(input + later) { before.allows_header(input) }
   }
 }
