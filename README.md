@@ -67,14 +67,24 @@ A request that gets `ERR missing`, `exists`, `offset`, `checksum`, `format`, `pa
 
 ## What's proved
 
-- For every piece that the decoder accepts, it finds exactly the samples that the format gives, with their channels and instants, wherever the cuts fall. It holds back no whole frame.
-- Rearranging frames into blocks, and cutting a period out of a block, adds, loses and moves no sample.
-- Putting gaps between stretches adds and drops no samples. If the stretches are in order, the parts follow one another with no hole or overlap.
-- A piece with the wrong offset or checksum, or for a finished recording, is refused, and a refused piece leaves the recording's progress as it was.
+The claims compare the server with the format above, which src/meaning.stet restates without using the server's code.
+
+- **A good piece is accepted, and no other is,** wherever it's cut. A good one has the right offset and checksum, is for an open recording, and keeps to the format. A refused piece changes nothing.
+- **After each piece, the store has just the samples in the whole frames so far,** each once and with its value, channel and instant. Rearranging, finishing and changes to other recordings keep that true.
+- **The size and the checksum that an upload resumes from** are those of all the bytes accepted.
+- **A read gives just what was recorded.** Its samples are exact, and a gap has no instant at which the channel was on, whatever is uploaded later. Each step's parts go on from the last with no hole or overlap, starting at `from` and ending at `until`.
+- **A read stops at `to`, or at the first instant whose frame hasn't all arrived,** and no sooner.
+- **No write alters the samples or gaps that are stored for a complete instant.** A command that's added later has to prove that too.
 - A recording's progress is marked finished exactly when the size and checksum agree and it's between runs.
 
-**Checked on every write,** which is refused otherwise: progress is never taken back, a block never changes, and as many bytes of samples are stored as were decoded.
+**Where the proofs stop:**
+- They're about the functions that a request calls, and not the bytes on the connection.
+- Those on a read's parts suppose that one lookup, `State.batch_end_after`, finds the next batch of blocks. That's only tested.
+- They trust the store's tables, and start from an empty store. Data that an earlier version saved isn't checked.
+- They say nothing of a call that panics. That a good piece causes no panic, and passes the checks below, is only tested.
 
-**Only tested:** that good pieces are accepted; that the proved steps are joined up rightly, which includes storing and finding blocks, and where a read and its last gap end; the protocol and tokens; that acknowledged pieces survive crashes, power failures and a bad disk; and the memory budget.
+**Checked on every write,** which is refused otherwise: progress is never taken back; each byte received is either decoded or saved with its cut frame or header; frames that wait to be rearranged are saved only for new instants, and never edited; a block never changes; and as many bytes of samples are stored as were decoded.
 
-In one trial with the default budget, a 40 GiB recording of 512 channels went in at about 33 MiB a second, and memory peaked at 158 MiB. All uploads share that rate, and pieces under 64 KiB are slower.
+**Only tested:** parsing requests and writing replies, including the loop that sends a read's steps; `LIST` and `CHANNELS`; tokens; that acknowledged pieces survive crashes, power failures and a bad disk; the sizes of batches; and the memory budget and the limit on connections.
+
+In one trial with the default budget, a 40 GiB recording of 512 channels went in at about 33 MiB a second, and memory peaked at 158 MiB. All uploads share that rate, and pieces under 64 KiB are slower. slow/memory.sh fills the store with 10 GiB and then runs the most awkward uploads on all 64 connections, which peaked at 197 MiB.

@@ -1,6 +1,6 @@
 #!/bin/sh
 # Runs test/memory.py on a store of 10 GiB, with the most awkward upload on all 64 connections.
-# It takes about ten minutes, so the gate leaves it out. Run `stet build` first.
+# It takes several minutes, so the gate leaves it out. Run `stet build` first.
 set -e
 project=$(cd "$(dirname "$0")/.." && pwd)
 folder=$(mktemp -d)
