@@ -1,6 +1,7 @@
 #!/usr/bin/env python3
 """Checks client/sideways.py, which is how README.md has people use the server."""
 import io
+import itertools
 
 from support.harness import connect, running_server, sideways
 
@@ -18,6 +19,39 @@ def a_read_after_one_that_was_left_early():
     assert list(client.read("dish", 2, 0, 5)) == PARTS[2]
 
 
+def every_answer_is_to_its_own_request():
+    """Tries every order of five steps. Only a read that another request cut into may fail."""
+    for steps in itertools.product([1, 2, "list", "refused"], repeat=5):
+        client, reads, last_step = connect(), {}, None
+        for step in steps:
+            if step == "list":
+                assert client.call("LIST") == ["dish"], steps
+            elif step == "refused":
+                assert refusal(lambda: list(client.read("well", 1, 0, 5))) == "missing", steps
+            elif step not in reads:
+                reads[step] = client.read("dish", step, 0, 5), iter(PARTS[step])
+                assert next(reads[step][0]) == next(reads[step][1]), steps
+            else:
+                parts, expected = reads.pop(step)
+                try:
+                    part = next(parts, None)
+                except RuntimeError:
+                    assert last_step != step, steps
+                else:
+                    assert part == next(expected, None), steps
+                    if part:
+                        reads[step] = parts, expected
+            last_step = step
+
+
+def refusal(request):
+    try:
+        request()
+    except sideways.Refused as refused:
+        return refused.args[0]
+
+
 with running_server():
     connect().upload("dish", 1, io.BytesIO(RECORDING))
     a_read_after_one_that_was_left_early()
+    every_answer_is_to_its_own_request()
