@@ -4,6 +4,7 @@ import struct
 import zlib
 
 MAX_PIECE_SIZE = 1 << 20
+CLOSING_ERRORS = {"syntax", "denied", "busy", "down"}
 
 
 class Refused(Exception):
@@ -15,10 +16,17 @@ def run_header(start, end, channels):
 
 
 class Client:
+    """Makes one request at a time. To have two reads under way, use a Client for each."""
+
     def __init__(self, host, port, token):
-        self.socket = socket.create_connection((host, port))
+        self.address, self.token = (host, port), token
+        self._connect()
+
+    def _connect(self):
+        self.socket = socket.create_connection(self.address)
         self.replies = self.socket.makefile("rb")
-        self.call(f"AUTH {token}")
+        self.is_ready = True  # The connection is open, and all of the last reply has been read.
+        self.call(f"AUTH {self.token}")
 
     def call(self, line, body=b""):
         """Sends a request, and returns the words after its OK."""
@@ -26,6 +34,11 @@ class Client:
         return self._read_words()[1:]
 
     def send(self, line, body=b""):
+        if not self.is_ready:  # What's left of the last reply would be taken for this one's.
+            self.replies.close()
+            self.socket.close()
+            self._connect()
+        self.is_ready = False
         self.socket.sendall(line.encode() + b"\n" + body)
 
     def send_piece(self, name, offset, piece):
@@ -54,6 +67,7 @@ class Client:
     def read(self, name, channel, start, end):
         """Yields (start, end, samples) for each complete part. A gap's samples are None."""
         self.send(f"READ {name} {channel} {start} {end}")
+        replies = self.replies
         while (words := self._read_words())[0] != "OK":
             samples = None
             if words[0] == "DATA":
@@ -61,12 +75,15 @@ class Client:
                 if zlib.crc32(samples) != int(words[4]):
                     raise ConnectionError("the samples were damaged or cut short")
             yield int(words[1]), int(words[2]), samples
+            if replies.closed:
+                raise RuntimeError("a later request on the same Client ended this read")
 
     def _read_words(self):
         line = self.replies.readline()
         if not line.endswith(b"\n"):
             raise ConnectionError("the server closed the connection")
         words = line.decode().split()
+        self.is_ready = words[0] == "OK" or (words[0] == "ERR" and words[1] not in CLOSING_ERRORS)
         if words[0] == "ERR":
             raise Refused(words[1])
         return words
