@@ -2,6 +2,7 @@
 """Checks client/sideways.py, which is how README.md has people use the server."""
 import io
 import itertools
+import socket
 
 from support.harness import connect, running_server, sideways
 
@@ -44,6 +45,35 @@ def every_answer_is_to_its_own_request():
             last_step = step
 
 
+def an_upload_whose_only_piece_was_lost():
+    file = io.BytesIO(RECORDING)
+    assert not try_upload(losing_request(3), "retried", file)
+    connect().upload("retried", 1, file)
+    assert list(connect().read("retried", 2, 0, 5)) == PARTS[2]
+
+
+def losing_request(number):
+    """A client whose connection breaks just as it sends that request, counting from 1."""
+    client, count = connect(), itertools.count(1)
+    send = client.send
+
+    def send_or_break(*request):
+        if next(count) == number:
+            client.socket.shutdown(socket.SHUT_RDWR)
+        send(*request)
+
+    client.send = send_or_break
+    return client
+
+
+def try_upload(client, name, file, *piece_size):
+    try:
+        client.upload(name, 1, file, *piece_size)
+    except (ConnectionError, ValueError, sideways.Refused):
+        return False
+    return True
+
+
 def refusal(request):
     try:
         request()
@@ -55,3 +85,4 @@ with running_server():
     connect().upload("dish", 1, io.BytesIO(RECORDING))
     a_read_after_one_that_was_left_early()
     every_answer_is_to_its_own_request()
+    an_upload_whose_only_piece_was_lost()
