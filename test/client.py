@@ -3,6 +3,7 @@
 import io
 import itertools
 import socket
+import zlib
 
 from support.harness import connect, running_server, sideways
 
@@ -52,6 +53,29 @@ def an_upload_whose_only_piece_was_lost():
     assert list(connect().read("retried", 2, 0, 5)) == PARTS[2]
 
 
+class Pipe(io.BytesIO):
+    def seekable(self):
+        return False
+
+
+def an_upload_succeeds_only_if_the_server_has_it_all():
+    """Breaks each request in turn, and tries again with the same client and the same file."""
+    cases = itertools.product([io.BytesIO, Pipe], [0, 7, 26, len(RECORDING)], range(1, 16))
+    for number, (kind, piece_size, lost) in enumerate(cases):
+        name, file, client = f"upload-{number}", kind(RECORDING), losing_request(lost)
+        has_succeeded = any(try_upload(client, name, file, piece_size) for _ in range(2))
+        if kind is not Pipe and piece_size > 0:
+            assert has_succeeded, (piece_size, lost)
+
+        client = connect()
+        refusal(lambda: client.call(f"CREATE {name} 1"))
+        _, received, checksum, _, phase = client.call(f"STATUS {name}")
+        assert (phase == "finished") == has_succeeded, (kind, piece_size, lost)
+        if has_succeeded:
+            whole = len(RECORDING), zlib.crc32(RECORDING)
+            assert (int(received), int(checksum)) == whole, (kind, piece_size, lost)
+
+
 def losing_request(number):
     """A client whose connection breaks just as it sends that request, counting from 1."""
     client, count = connect(), itertools.count(1)
@@ -86,3 +110,4 @@ with running_server():
     a_read_after_one_that_was_left_early()
     every_answer_is_to_its_own_request()
     an_upload_whose_only_piece_was_lost()
+    an_upload_succeeds_only_if_the_server_has_it_all()
