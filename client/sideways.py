@@ -46,7 +46,13 @@ class Client:
         return int(self.call(f"PIECE {name} {offset} {len(piece)} {zlib.crc32(piece)}", piece)[0])
 
     def upload(self, name, width, file, piece_size=MAX_PIECE_SIZE):
-        """Uploads and finishes a recording. After an interruption, call it again to resume."""
+        """Uploads the whole file, and finishes the recording. After an interruption, call it again
+        to resume. A pipe can't be rewound, so pass a new one that starts from the beginning."""
+        if not 1 <= piece_size <= MAX_PIECE_SIZE:
+            raise ValueError(f"piece_size has to be from 1 to {MAX_PIECE_SIZE}")
+        if file.seekable():
+            file.seek(0)
+
         try:
             self.call(f"CREATE {name} {width}")
         except Refused as refusal:
@@ -62,6 +68,8 @@ class Client:
 
         while piece := file.read(piece_size):
             offset, checksum = self.send_piece(name, offset, piece), zlib.crc32(piece, checksum)
+        if offset == 0:  # It may be a pipe that an earlier try used up, and FINISH can't be undone.
+            raise ValueError("the file is empty")
         self.call(f"FINISH {name} {offset} {checksum}")
 
     def read(self, name, channel, start, end):
