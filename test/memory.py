@@ -102,6 +102,17 @@ def channels_that_change_at_every_instant():
         upload_together(FLICKERING_RIGS, f"flicker-{count}", 1, stream, 0, column)
 
 
+def rigs_that_scan_their_electrodes():
+    """Four channels are on at a time, so each of the 4,096 gets many blocks from every piece."""
+    length = 3 * MIB // 30
+    stream = b"".join(
+        sideways.run_header(at, at + 1, range(4 * at % 4096, 4 * at % 4096 + 4)) + noise[at:at + 4]
+        for at in range(length)
+    )
+    longest_name = "scan".ljust(197, "n")  # Every block's key holds it.
+    upload_together(FLICKERING_RIGS, longest_name, 1, stream, 0, noise[:length:1024])
+
+
 def stalled_readers():
     stream = sideways.run_header(0, 4 * MIB, [0]) + noise * 32
     rig, *analysts = connect_all(CONNECTIONS)
@@ -124,6 +135,7 @@ with running_server("--memory", str(BUDGET_MIB)) as server:
         analysts_who_follow_an_upload,
         many_rigs_with_the_widest_frames,
         channels_that_change_at_every_instant,
+        rigs_that_scan_their_electrodes,
         stalled_readers,
     ]:
         began = time.monotonic()
