@@ -287,6 +287,28 @@ test "a channel is listed even if it first comes on late in a large piece" {
   })
 }
 
+// The rig dwells on channel 0, and then sweeps all 4,096 channels, `group` of them at a time.
+type Dwell = Int where 0 <= it <= 9_000
+type Group = Int where 1 <= it <= 4_096
+
+fn sweeping_rig(dwell: Dwell, group: Group, sweeps: Int) -> Rig {
+  groups =
+    List.filled_by(4_096, i => i).chunks(group).map(channels => Period { length: 1, channels })
+  sweep = [Period { length: dwell, channels: [0] }] + groups
+  Rig { width: 8, periods: List.filled(sweeps, sweep).join([]) }
+}
+
+test "a good piece is saved, however many blocks it makes" (dwell: Dwell, group: Group) {
+  set_time_limit(120s)
+  sweeper = sweeping_rig(dwell, group, 4)
+  stream = sweeper.stream()
+  with_server(() => {
+    expect send("rig", "CREATE dish 8") == "OK"
+    expect send_bytes("rig", piece_request("dish", 0, stream)) == "OK {stream.size}"
+    expect send("rig", "FINISH dish {stream.size} {crc.crc32(0, stream)}") == "OK"
+  })
+}
+
 test "a stranger can do nothing, and an analyst can only read, even one who's an uploader too" {
   with_server(() => {
     token = each(analyst_token, token_in_both)

@@ -9,9 +9,12 @@ import ./blocks { Block, Stretch }
 import ./meaning { SampleByte }
 import ./recording { Chunk, Piece, Recording, chunks_fit, chunks_have }
 import ./rejection { Rejection }
-import ./units { Channel, Instant, Name, Width }
+import ./units { Channel, Instant, Name, Width, max_channels }
 
 const names_per_page = 100
+
+// Each block takes up to 1.5 KB besides its samples, until its change is on disk.
+const max_blocks_per_change = 2 * max_channels
 
 // A whole frame's samples are in a chunk at first, and later in a batch's blocks. Each key has the
 // instant where the chunk or the batch ends, so the one that covers an instant is the first after
@@ -53,6 +56,9 @@ pub State is saved_state.Stored {
 
     blocks_are_fixed = after.blocks.all_old_rows(before.blocks, _ => false)
     tx.guard_rule("a block is never changed or removed", blocks_are_fixed)
+
+    new_blocks = after.blocks.total_change(before.blocks, _ => 1)
+    tx.guard_rule("a change's blocks fit in memory", new_blocks <= max_blocks_per_change)
 
     decoded = after.recordings.total_change(before.recordings, recording => recording.sample_bytes)
     stored = after.chunks.total_change(before.chunks, chunk => chunk.size())
