@@ -2,10 +2,16 @@
 // but all of it has to be in memory at once, and so does each block when it's read.
 import bytes { Bytes }
 import ./stream { Run }
-import ./units { Channel }
+import ./units { Channel, max_channels }
 
-// Both are in bytes. A batch can go over them by one chunk.
-pub data Limits { batch: Size = 4 << 20, block: Size = 64 << 10 }
+pub data Limits {
+  // These are in bytes. A batch can go over them by one chunk.
+  batch: Size = 4 << 20,
+  block: Size = 64 << 10,
+
+  // A change that has saved this many blocks begins no more batches.
+  new_blocks: Size = max_channels,
+}
 
 // Roughly what each of these takes besides its samples. Counting them keeps the batch small even if
 // the pieces are tiny, or the channels change at every instant.

@@ -309,6 +309,30 @@ test "a good piece is saved, however many blocks it makes" (dwell: Dwell, group:
   })
 }
 
+test "batches that a piece left are served, and are rearranged after a power failure" {
+  sweeper = sweeping_rig(0, 1, 3)
+  stream = sweeper.stream()
+  var expected = List<u8>()
+  for start in [0, 4_096, 8_192] {
+    sample = sweeper.sample(4_095, start + 4_095) else panic("it's the last of each sweep")
+    header = "GAP {start} {start + 4_095}\nDATA {start + 4_095} {start + 4_096} 8"
+    expected.extend(concat(["{header} {crc.crc32(0, sample)}\n", sample]))
+  }
+
+  expected.extend("OK 12288\n")
+  with_server(() => {
+    expect send("before", "CREATE dish 8") == "OK"
+    expect send_bytes("before", piece_request("dish", 0, stream)) == "OK {stream.size}"
+
+    power_loss()
+    start([])
+    finish = "FINISH dish {stream.size} {crc.crc32(0, stream)}"
+    (finished, reply) = tasks.all(() => send("after", finish), () => read_channel(4_095, 0, 20_000))
+    expect finished == "OK" and reply == expected
+    expect read_channel(4_095, 0, 20_000) == expected
+  })
+}
+
 test "a stranger can do nothing, and an analyst can only read, even one who's an uploader too" {
   with_server(() => {
     token = each(analyst_token, token_in_both)

@@ -2,7 +2,7 @@
 import crc
 import server/saved_state
 import ./batch { Limits }
-import ./model { DrawnPeriod, Length, PieceSize, Rig }
+import ./model { DrawnPeriod, Length, Pick, PieceSize, Rig }
 import ./recording { Piece }
 import ./rejection { Rejection }
 import ./units { Width }
@@ -56,8 +56,9 @@ test "after each piece, every channel reads as it was recorded" (
   from: Length,
   length: Length,
   block_limit: u8,
+  new_blocks: Pick,
 ) {
-  limits = Limits { block: block_limit }  // so small that reads cross from blocks to chunks
+  limits = Limits { block: block_limit, new_blocks }  // so small that reads cross blocks and chunks
   rig = model.drawn_rig(width, periods.first_items(8))
   var state = State.new()
   state.create("dish", width)
@@ -76,6 +77,10 @@ test "after each piece, every channel reads as it was recorded" (
   }
 
   expect_reads(state, rig, 0, Int.max_value(), rig.length())
+  while state.is_behind("dish") {
+    change(edit state, draft => draft.catch_up("dish", Limits { new_blocks: 1 }))
+    expect_reads(state, rig, 0, Int.max_value(), rig.length())
+  }
 
   whole = rig.stream()
   change(edit state, draft => draft.finish("dish", whole.size, crc.crc32(0, whole)))

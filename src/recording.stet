@@ -30,7 +30,10 @@ pub type Recording {
   pub readonly sample_bytes: Size = 0,          // in all the whole frames
   pub readonly channels: Set<Channel> = Set(),  // those that have any samples
   pub readonly is_finished: Bool = false,
-  pub batch: Batch = Batch(),  // the chunks that are waiting to be rearranged
+
+  // The chunks that wait to be rearranged: where each full batch ends, and the one that's filling.
+  pub full_batches: List<Instant> = [],
+  pub batch: Batch = Batch(),
 }
 
 pub Recording is store.Row

@@ -141,7 +141,8 @@ pub fn State.add_piece(edit self, name: Name, piece: Piece, limits: Limits = Lim
   spec before = recording.decoder
   chunks = recording.accept(piece)
   spec added = chunks
-  @add_chunks(name, chunks, edit recording.batch, limits)
+  @add_chunks(name, chunks, edit recording.batch, edit recording.full_batches, limits)
+  @rearrange_some(name, edit recording.full_batches, limits)
   spec stored = self
   prove if (old self).is_valid(name) {
     @is_in_order(name, before.width, recording.decoder.complete_until())
@@ -175,8 +176,35 @@ pub fn State.finish(edit self, name: Name, size: Size, checksum: u32) {
 
   var recording = @recording(name)
   recording.finish(size, checksum)
-  @rearrange(name)
+  _ = @rearrange(name, recording.decoder.complete_until())
+  recording.full_batches = []
   recording.batch = Batch()
+  @recordings.put(name, recording)
+}
+
+// Whether the last piece filled more batches than its change could rearrange.
+pub fn State.is_behind(self, name: Name) -> Bool {
+  @recordings.get(name) is some(recording) and not recording.full_batches.is_empty()
+}
+
+// Rearranges some more of those batches.
+pub fn State.catch_up(edit self, name: Name, limits: Limits = Limits {}) {
+  claim every whole: [u8] {
+    if (old self).holds_start_of(name, whole) { @holds_start_of(name, whole) }
+  }
+
+  claim if (old self).progress(name) is some(earlier) {
+    @progress(name) is some(later)
+      and later.is_finished == earlier.is_finished
+      and later.decoder == earlier.decoder
+      and later.received == earlier.received
+  }
+
+  claim @differs_only_in(name, old self)
+  claim @extends(name, old self)
+
+  var recording = @recording(name)
+  @rearrange_some(name, edit recording.full_batches, limits)
   @recordings.put(name, recording)
 }
 
@@ -185,6 +213,7 @@ fn State.add_chunks(
   name: Name,
   take chunks: List<Chunk>,
   edit batch: Batch,
+  edit full_batches: List<Instant>,
   limits: Limits,
 ) {
   claim @differs_only_in(name, old self) and identical(@recordings, old @recordings)
@@ -207,11 +236,12 @@ fn State.add_chunks(
     }
 
     batch.add_chunk(chunk.runs)
-    @add_chunk(name, chunk)
     if batch.is_full(limits) {
-      @rearrange(name)
+      full_batches.push(chunk.end)
       batch = Batch()
     }
+
+    @add_chunk(name, chunk)
   }
 }
 
@@ -233,8 +263,8 @@ fn State.add_chunk(edit self, name: Name, take chunk: Chunk) {
   @chunks.insert((name, chunk.end), chunk)
 }
 
-// Replaces all of a recording's chunks with one block for each channel that they have.
-fn State.rearrange(edit self, name: Name) {
+// Rearranges the oldest of the full batches, as far as one change has room for their blocks.
+fn State.rearrange_some(edit self, name: Name, edit full_batches: List<Instant>, limits: Limits) {
   claim @differs_only_in(name, old self) and identical(@recordings, old @recordings)
   claim every width: Width, until: Instant {
     if (old self).is_in_order(name, width, until) { @is_in_order(name, width, until) }
@@ -244,10 +274,29 @@ fn State.rearrange(edit self, name: Name) {
     @has(name, channel, byte) == (old self).has(name, channel, byte)
   }
 
-  (by_channel, end) = @chunks_as_blocks(name)
+  var new_blocks = 0
+  while new_blocks < limits.new_blocks and not full_batches.is_empty() {
+    new_blocks += @rearrange(name, full_batches.remove(0))
+  }
+}
+
+// Replaces the chunks that end by `batch_end` with one block for each channel that they have.
+// Returns the number of blocks.
+fn State.rearrange(edit self, name: Name, batch_end: Instant) -> Size {
+  claim @differs_only_in(name, old self) and identical(@recordings, old @recordings)
+  claim every width: Width, until: Instant {
+    if (old self).is_in_order(name, width, until) { @is_in_order(name, width, until) }
+  }
+
+  claim every channel: Channel, byte: SampleByte {
+    @has(name, channel, byte) == (old self).has(name, channel, byte)
+  }
+
+  (by_channel, end) = @chunks_as_blocks(name, batch_end)
+  count = by_channel.size
   spec added = by_channel
   @add_blocks(name, end, by_channel)
-  @remove_chunks(name)
+  @remove_chunks(name, batch_end)
   prove every channel: Channel, byte: SampleByte {
     if blocks.blocks_have(added, channel, byte) {
       @blocks.row((name, end, channel)) is some(block) and block.has(byte)
@@ -259,21 +308,41 @@ fn State.rearrange(edit self, name: Name) {
       identical(@blocks.row((name, at, channel)), some(block))
     }
   }
+
+  count
 }
 
-// Also returns the instant where the last chunk ends.
-fn State.chunks_as_blocks(self, name: Name) -> (Map<Channel, Block>, Instant) {
+// The keys of the chunks that end by `batch_end`, in order.
+fn State.chunk_keys(self, name: Name, batch_end: Instant) -> List<(Name, Instant)> {
+  claim every key in result {
+    key.0 == name and key.1 <= batch_end and @chunks.row(key) is not none
+  }
+
+  claim every end: Instant {
+    if end <= batch_end and @chunks.row((name, end)) is not none { result.has((name, end)) }
+  }
+
+  claim every i in 1..result.size { result[i - 1].1 < result[i].1 }
+
+  @chunks.keys_in(:under(name)).filter(key => key.1 <= batch_end)
+}
+
+// Also returns the instant where the last of those chunks ends.
+fn State.chunks_as_blocks(self, name: Name, batch_end: Instant) -> (Map<Channel, Block>, Instant) {
   claim every channel: Channel, byte: SampleByte {
-    blocks.blocks_have(result.0, channel, byte) == @chunks_have(name, channel, byte)
+    blocks.blocks_have(result.0, channel, byte) == any end: Instant {
+      end <= batch_end and @chunks.row((name, end)) is some(chunk) and chunk.has(channel, byte)
+    }
   }
 
   claim result.0.is_empty() or @chunks.row((name, result.1)) is not none
+  claim result.1 <= batch_end
   claim every width: Width, from: Instant, until: Instant {
     if @chunks_fit(name, width, from, until) { blocks.blocks_fit(result.0, width, from, result.1) }
   }
 
   var by_channel = Map<Channel, Block>(), end: Instant = 0
-  keys = @chunks.keys_in(:under(name))
+  keys = @chunk_keys(name, batch_end)
   for i, key in keys {
     invariant if i == 0 { by_channel.is_empty() } else { end == keys[i - 1].1 }
     invariant every channel: Channel, byte: SampleByte {
@@ -334,16 +403,16 @@ fn State.add_blocks(edit self, name: Name, end: Instant, take by_channel: Map<Ch
   }
 }
 
-fn State.remove_chunks(edit self, name: Name) {
+fn State.remove_chunks(edit self, name: Name, batch_end: Instant) {
   claim identical(@blocks, old @blocks) and identical(@recordings, old @recordings)
   claim every other: Name, end: Instant {
     identical(
       @chunks.row((other, end)),
-      if other == name { none } else { (old @chunks).row((other, end)) },
+      if other == name and end <= batch_end { none } else { (old @chunks).row((other, end)) },
     )
   }
 
-  keys = @chunks.keys_in(:under(name))
+  keys = @chunk_keys(name, batch_end)
   for i, key in keys {
     invariant every other: Name, end: Instant {
       identical(

@@ -68,13 +68,13 @@ fn respond(edit connection: listener.Connection, request: Request) {
     :piece(name, offset, size, checksum) => {
       received = with_room_for(size, () => {
         piece = Piece { offset, checksum, bytes: connection.read_exact(size) }
-        save(state => state.add_piece(name, piece))
+        save_once_caught_up(name, state => state.add_piece(name, piece))
       })
 
       connection.send("OK {received}\n")
     }
     :finish(name, size, checksum) => {
-      save(state => state.finish(name, size, checksum))
+      save_once_caught_up(name, state => state.finish(name, size, checksum))
       connection.send("OK\n")
     }
     :status(name) => connection.send(protocol.status_line(saved_recording(name)))
@@ -108,6 +108,22 @@ fn save<T: Copy + Owned>(apply: fn(edit State) -> T fails Rejection) -> T {
   slots.run_when_free("changes", () => max_changes, max_wait_for_change, () => {
     database.change(rules.no_caller(), (state, _) => apply(edit state))
   }) else fail listener.EndReason.full
+}
+
+// First rearranges any batches that the recording's last piece left, so that they can't pile up.
+fn save_once_caught_up<T: Copy + Owned>(
+  name: Name,
+  apply: fn(edit State) -> T fails Rejection,
+) -> T {
+  loop {
+    outcome = save(state => {
+      if not state.is_behind(name) { return some(apply(edit state)) }
+      state.catch_up(name)
+      none
+    })
+
+    if outcome is some(value) { return value }
+  }
 }
 
 fn saved_recording(name: Name) -> Recording {
