@@ -252,6 +252,40 @@ test "rigs that go silent in large pieces only delay other large pieces" {
   })
 }
 
+fn begin_request(connection: Str, beginning: [u8]) {
+  _ = write_bytes(connection, "AUTH {uploader_token}\n", 1s)
+  _ = write_bytes(connection, beginning, 100ms)
+}
+
+// Sixteen rigs hold the room for large pieces for `wait` seconds. Meanwhile another begins a piece,
+// which takes `transfer` seconds to arrive once its turn has come. Returns the reply to that.
+fn send_after_waiting(wait: Int, transfer: Int) -> Text {
+  expect send("rig", "CREATE dish 2") == "OK"
+  holders = List.filled_by(16, i => "holder-{i}")
+  _ = tasks.map(holders, holder => begin_request(holder, "PIECE dish 0 1048576 0\n"))
+
+  large = Rig { width: 2, periods: [Period { length: 33_000, channels: [1] }] }.stream()
+  var unsent = piece_request("dish", 0, large)
+  begin_request("waiting", unsent[..100])
+  unsent.remove_range(0, 100)
+  for _ in 0..wait by 10 {
+    _ = tasks.map(holders, holder => write_bytes(holder, "x", 10s))
+  }
+
+  for holder in holders { scenarios.close(holder) }
+
+  for _ in 0..transfer by 10 {
+    reply = write_bytes("waiting", [unsent.remove(0)], 10s)
+    if reply.is_closed() { return reply.bytes().utf8_lossy() }
+  }
+
+  write_bytes("waiting", unsent, 10s).bytes().utf8_lossy()
+}
+
+test "a slow rig isn't cut off because its piece had to wait its turn" {
+  with_server(() => { expect send_after_waiting(80, 80) == "OK 66020\n" })
+}
+
 test "an analyst can find the recordings, and the channels that have samples" {
   with_server(() => {
     expect send("analyst", "LIST") == "OK"
