@@ -286,6 +286,13 @@ test "a slow rig isn't cut off because its piece had to wait its turn" {
   with_server(() => { expect send_after_waiting(80, 80) == "OK 66020\n" })
 }
 
+test "a piece may wait 90 seconds for its turn, and then has two minutes to arrive" {
+  wait = each(0, 40, 80, 100)
+  transfer = each(0, 50, 110, 130)
+  expected = if wait > 90 { "ERR busy\n" } else if transfer > 120 { "" } else { "OK 66020\n" }
+  with_server(() => { expect send_after_waiting(wait, transfer) == expected })
+}
+
 test "an analyst can find the recordings, and the channels that have samples" {
   with_server(() => {
     expect send("analyst", "LIST") == "OK"
