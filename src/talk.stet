@@ -2,6 +2,7 @@
 // only what's on disk.
 import error
 import net
+import tasks
 import server/listener
 import server/rules
 import server/slots
@@ -25,11 +26,12 @@ const max_wait_for_change = 30s
 const max_small_piece_size = 64 << 10
 const max_large_pieces = 16
 const max_wait_for_room = 90s  // This outlasts a sender who has gone silent.
+const max_transfer_time = 2m   // This begins when the wait ends.
 
 pub const options: listener.Options = listener.Options {
   idle_timeout: 10m,
   read_timeout: 1m,
-  request_read_timeout: 2m,
+  request_read_timeout: max_wait_for_room + max_transfer_time,
   shutdown_timeout: 8s,
   memory_per_connection: 2 * protocol.max_piece_size,  // a piece, and a copy for its change
 }
@@ -67,7 +69,8 @@ fn respond(edit connection: listener.Connection, request: Request) {
     }
     :piece(name, offset, size, checksum) => {
       received = with_room_for(size, () => {
-        piece = Piece { offset, checksum, bytes: connection.read_exact(size) }
+        bytes = tasks.limit_waits(max_transfer_time, () => connection.read_exact(size))
+        piece = Piece { offset, checksum, bytes }
         save_once_caught_up(name, state => state.add_piece(name, piece))
       })
 
