@@ -1,0 +1,25 @@
+// A scene's clients are all on this machine, where wrong tokens aren't counted. These tests sign in
+// from the Internet, with tokens of under 16 bytes, since only those can be locked out.
+import fake_net { FakeNet, Network }
+import system { FakeEnv, FakeLog }
+
+with Env = FakeEnv {
+  vars: Map.of_pairs([("UPLOADERS", "rig:up,bo:both"), ("ANALYSTS", "ann:down,bo:both")]),
+},
+  Log = FakeLog {},
+  Network = fake_net.new_fake_network(fake_net.no_faults),
+  Net, Dns = FakeNet {}
+
+// Gives the tokens in turn, from one public address.
+fn roles_of(given: [Str]) -> List<Role> {
+  tokens = tokens_from_env()
+  server = net.listen("127.0.0.1", 8090)
+  fake_net.at(fake_net.nth_address(1))
+  client = net.connect("127.0.0.1", 8090)
+  :ok(socket) = Net.accept(server) else panic("the client has connected")
+  given.map(token => tokens.role_of(socket, token))
+}
+
+test "a remote rig can sign in again and again" {
+  expect roles_of(List.filled(40, "up")) == List.filled(40, Role.uploader)
+}
