@@ -23,3 +23,23 @@ fn roles_of(given: [Str]) -> List<Role> {
 test "a remote rig can sign in again and again" {
   expect roles_of(List.filled(40, "up")) == List.filled(40, Role.uploader)
 }
+
+table Attempt | token: Str | role: Role {
+  uploader    | "up"       | :uploader
+  analyst     | "down"     | :analyst
+  both        | "both"     | :analyst
+  guess       | "guess"    | :stranger
+}
+
+type Repeats = Int where 1 <= it <= 40
+
+test "an address is locked out by 30 wrong tokens, and by nothing else" (
+  bursts: List<(Attempt, Repeats)>,
+) {
+  attempts = bursts.first_items(6).flat_map(((attempt, repeats)) => List.filled(repeats, attempt))
+  var guesses = 0
+  for i, role in roles_of(attempts.map(attempt => attempt.token)) {
+    expect role == if guesses < 30 { attempts[i].role } else { :stranger }
+    if attempts[i] is :guess { guesses += 1 }
+  }
+}
