@@ -1,6 +1,7 @@
 // Who may do what. A connection gets its role from the token that it last gave.
 import net
 import settings
+import server/auth
 import server/auth_throttle
 import server/config
 import ./protocol { Request }
@@ -20,10 +21,17 @@ pub fn tokens_from_env() -> Tokens {
   }
 }
 
+// Both lists are checked in one attempt, so that only a token that's in neither counts as a guess.
 pub fn Tokens.role_of(self, socket: net.Conn, token: Str) -> Role {
-  if auth_throttle.verify_token_text(socket, token, @analysts) is :valid(_) { return :analyst }
-  if auth_throttle.verify_token_text(socket, token, @uploaders) is :valid(_) { return :uploader }
+  source = auth_throttle.from_conn(socket).unless_long_token_text(token)
+  if auth_throttle.attempt(source, () => @listed_role(token)) is :valid(role) { return role }
   :stranger
+}
+
+fn Tokens.listed_role(self, token: Str) -> Role? {
+  if auth.verify_token_text(token, @analysts) is not none { return Role.analyst }
+  if auth.verify_token_text(token, @uploaders) is not none { return Role.uploader }
+  none
 }
 
 pub fn Role.allows(self, request: Request) -> Bool {

@@ -1,10 +1,15 @@
 // A scene's clients are all on this machine, where wrong tokens aren't counted. These tests sign in
-// from the Internet, with tokens of under 16 bytes, since only those can be locked out.
+// from the Internet, where tokens of under 16 bytes can be locked out.
 import fake_net { FakeNet, Network }
 import system { FakeEnv, FakeLog }
 
+const long_token = "0123456789abcdef"
+
 with Env = FakeEnv {
-  vars: Map.of_pairs([("UPLOADERS", "rig:up,bo:both"), ("ANALYSTS", "ann:down,bo:both")]),
+  vars: Map.of_pairs([
+    ("UPLOADERS", "rig:up,bo:both,cy:{long_token}"),
+    ("ANALYSTS", "ann:down,bo:both"),
+  ]),
 },
   Log = FakeLog {},
   Network = fake_net.new_fake_network(fake_net.no_faults),
@@ -42,4 +47,8 @@ test "an address is locked out by 30 wrong tokens, and by nothing else" (
     expect role == if guesses < 30 { attempts[i].role } else { :stranger }
     if attempts[i] is :guess { guesses += 1 }
   }
+}
+
+test "other people's guesses don't lock out a long token" {
+  expect roles_of(List.filled(40, "guess"[..]) + [long_token]).last() == :uploader
 }
