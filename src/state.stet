@@ -158,6 +158,12 @@ pub fn State.add_piece(edit self, name: Name, piece: Piece, limits: Limits = Lim
 }
 
 pub fn State.finish(edit self, name: Name, size: Size, checksum: u32) {
+  claim succeeds
+    == ((old self).progress(name) is some(earlier)
+      and size == earlier.received
+      and checksum == earlier.checksum
+      and earlier.decoder.is_between_runs())
+
   claim every whole: [u8] {
     if (old self).holds_start_of(name, whole) { @holds_start_of(name, whole) }
   }
