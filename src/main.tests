@@ -374,6 +374,23 @@ test "batches that a piece left are served, and are rearranged after a power fai
   })
 }
 
+test "batches that a piece left are rearranged one by one, and not as one long block" {
+  // The first batch has a block for every channel, which is all that the piece's change may save.
+  every_channel = Period { length: 1, channels: List.filled_by(4_096, i => i) }
+  stream =
+    Rig { width: 8, periods: [every_channel, Period { length: 100_000, channels: [0] }] }.stream()
+  with_server(() => {
+    expect send("rig", "CREATE dish 8") == "OK"
+    expect send_bytes("rig", piece_request("dish", 0, stream)) == "OK {stream.size}"
+    expect send("rig", "FINISH dish {stream.size} {crc.crc32(0, stream)}") == "OK"
+
+    // Each block comes as one part, whose zeros take up the start of the next line.
+    lines = read_channel(0, 0, 100_001).split('\n').list()
+    expect lines[lines.size - 2].ends_with("OK 100001")
+    expect lines.all(line => line.size <= 129 << 10)
+  })
+}
+
 test "a stranger can do nothing, and an analyst can only read, even one who's an uploader too" {
   with_server(() => {
     token = each(analyst_token, token_in_both)
