@@ -32,6 +32,8 @@ It prints:
     2 4 gap
     4 5 (14,)
 
+After an interruption, call `upload` again to resume. A `Client` makes one request at a time, so use one for each channel that you read side by side.
+
 ## A recording's bytes
 
 A recording is a series of *runs*. Each is a little-endian header and then its samples:
@@ -63,19 +65,19 @@ A part is the line `GAP start end`, or the line `DATA start end size crc` and th
 
 To resume after a lost connection or a restart, ask for `STATUS`, compare its `crc` with your own, and send from byte `received`.
 
-A request that gets `ERR missing`, `exists`, `offset`, `checksum`, `format`, `partial` or `finished` has changed nothing (src/rejection.stet explains each). The server closes the connection after `ERR syntax`, `denied`, `busy` or `down`. `ERR down` means that the disk is full or failing, and can also end a `READ` early. After that, or no reply, a write may or may not have been saved.
+A request that gets `ERR missing`, `exists`, `offset`, `checksum`, `format`, `partial` or `finished` has changed nothing (src/rejection.stet explains each). The server closes the connection after `ERR syntax`, `denied`, `busy` or `down`. `ERR down` means that the disk is full or failing, or that the server is stopping, and can also end a `READ` early. After that, or no reply, a write may or may not have been saved.
 
 ## What's proved
 
 The claims compare the server with the format above, which src/meaning.stet restates without using the server's code.
 
-- **A good piece is accepted, and no other is,** wherever it's cut. A good one has the right offset and checksum, is for an open recording, and keeps to the format. A refused piece changes nothing.
+- **A good piece is accepted, and no other is,** wherever it's cut. A good one has the right offset and checksum, is for an open recording, and keeps to the format. A header that's cut is judged later, once its first 18 bytes have arrived and again when it's whole. A refused piece changes nothing.
 - **After each piece, the store has just the samples in the whole frames so far,** each once and with its value, channel and instant. Rearranging, finishing and changes to other recordings keep that true.
 - **The size and the checksum that an upload resumes from** are those of all the bytes accepted.
 - **A read gives just what was recorded.** Its samples are exact, and a gap has no instant at which the channel was on, whatever is uploaded later. Each step's parts go on from the last with no hole or overlap, starting at `from` and ending at `until`.
 - **A read stops at `to`, or at the first instant whose frame hasn't all arrived,** and no sooner.
 - **No write alters the samples or gaps that are stored for a complete instant.** A command that's added later has to prove that too.
-- A recording's progress is marked finished exactly when the size and checksum agree and it's between runs.
+- `FINISH` is accepted exactly when the size and checksum agree and the decoder is between runs. That the decoder knows when it is between runs is only tested.
 
 **Where the proofs stop:**
 - They're about the functions that a request calls, and not the bytes on the connection.
@@ -83,8 +85,8 @@ The claims compare the server with the format above, which src/meaning.stet rest
 - They trust the store's tables, and start from an empty store. Data that an earlier version saved isn't checked.
 - They say nothing of a call that panics. That a good piece causes no panic, and passes the checks below, is only tested.
 
-**Checked on every write,** which is refused otherwise: progress is never taken back; each byte received is either decoded or saved with its cut frame or header; frames that wait to be rearranged are saved only for new instants, and never edited; a block never changes; and as many bytes of samples are stored as were decoded.
+**Checked on every write,** which is refused otherwise: progress is never taken back; each byte received is either decoded or saved with its cut frame or header; frames that wait to be rearranged are saved only for new instants, and never edited; a block never changes; one write saves at most 8,192 blocks; and as many bytes of samples are stored as were decoded.
 
-**Only tested:** parsing requests and writing replies, including the loop that sends a read's steps; `LIST` and `CHANNELS`; tokens; that acknowledged pieces survive crashes, power failures and a bad disk; the sizes of batches; and the memory budget and the limit on connections.
+**Only tested:** parsing requests and writing replies, including the loop that sends a read's steps; the Python client; `LIST` and `CHANNELS`; tokens; that acknowledged pieces survive crashes, power failures and a bad disk; the sizes of batches, and that rearranging keeps up; and the memory budget, the time limits and the limit on connections.
 
-In one trial with the default budget, a 40 GiB recording of 512 channels went in at about 33 MiB a second, and memory peaked at 158 MiB. All uploads share that rate, and pieces under 64 KiB are slower. slow/memory.sh fills the store with 10 GiB and then runs the most awkward uploads on all 64 connections, which peaked at 197 MiB.
+In one trial with the default budget, a 40 GiB recording of 512 channels went in at about 33 MiB a second, and memory peaked at 158 MiB. All uploads share that rate, and pieces under 64 KiB are slower. A rig that scans 4,096 channels a few at a time goes in at about 1.5 MiB a second, and can take three times its size on disk. slow/memory.sh fills the store with 10 GiB and then runs the most awkward uploads on all 64 connections, which peaked at 183 MiB.
