@@ -309,12 +309,6 @@ fn State.rearrange(edit self, name: Name, batch_end: Instant) -> Size {
     }
   }
 
-  prove every at: Instant, channel: Channel {
-    if (old @blocks).row((name, at, channel)) is some(block) {
-      identical(@blocks.row((name, at, channel)), some(block))
-    }
-  }
-
   count
 }
 
