@@ -1,11 +1,8 @@
 # Notes
 
 ## Open questions
-- **What do the rigs write?** SPEC.md names no format, so the server has a small one of its own (README.md), which an uploader converts to. A sample is 1 to 8 opaque bytes, an instant is a count of the rig's sampling ticks, and channels are numbered from 0 to 4,095.
-- **May a recording ever be deleted?** SPEC.md doesn't say, so none can be, and the disk only fills.
-- **Who may see or add to a recording?** For now every token can read them all, and every uploader can add to any that's open, or finish it for good while its rig is still recording.
 - **Should a rig be able to take back a bad header?** A piece that ends inside a header is acknowledged before the header can be judged. If that part was wrong, the recording can be neither continued nor finished. Its complete instants can still be read, and the rest has to be uploaded under a new name. The alternative is a command that drops the cut bytes, which would be an exception to rule 3.
-- **Should rigs have room that others can't take?** For now it's first come, first served. Analysts can hold all 64 connections, and a rig then gets `ERR busy`. Sixteen stalled uploaders can hold up every other large piece. The alternative is a share for each role or token, which would also limit a lab that has only one.
+- **Should rigs have room that others can't take?** For now it's first come, first served. Analysts can hold all 64 connections, and a rig then gets `ERR busy`. The alternative is a share for each role or token, which would also limit a lab that has only one.
 
 ## Rules that must always hold
 1. I get back each sample with the value, the channel and the instant that it was recorded with, however my upload was cut into pieces.
@@ -16,13 +13,16 @@
 6. The server keeps within its memory budget, however long and however many the recordings are.
 
 ## Other rules
+- The format in README.md is the only one, so an uploader converts whatever its rig writes.
+- Every token can read every recording. Any uploader can add to any that's open, or finish it for good.
+- No recording can be deleted.
 - An instant is served only once its whole frame has arrived. The bytes of a cut frame are saved, and wait for the rest.
 - A recording that stops in the middle of a run stays open, and its complete instants can still be read.
 - A repeated piece gets `ERR offset` and a repeated CREATE gets `ERR exists`, but a repeated FINISH gets `OK`.
 - A gap comes as one part. Unbroken samples may come as several, which can be split differently from one read to the next.
 - A channel that was never on reads as one gap.
 - A token that's in both ANALYSTS and UPLOADERS can only read.
-- At most 16 pieces of over 64 KiB are received at once. Another waits its turn, and gets `ERR busy` after 90 seconds.
+- At most 16 pieces of over 64 KiB are received at once, first come, first served. Another waits its turn, and gets `ERR busy` after 90 seconds.
 - A piece has two minutes to arrive once its turn has come. A connection is closed with no reply after that, after a minute's silence inside a request, or after ten minutes between requests.
 - After 30 wrong tokens from an address on the Internet, tokens of under 16 bytes are refused from it for a while. Right tokens never count toward that.
 - The Python client refuses to upload an empty file. If it's given a request during a read, it ends that read.

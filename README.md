@@ -65,6 +65,8 @@ A part is the line `GAP start end`, or the line `DATA start end size crc` and th
 
 To resume after a lost connection or a restart, ask for `STATUS`, compare its `crc` with your own, and send from byte `received`.
 
+The server receives 16 pieces of over 64 KiB at a time, first come, first served, so 16 slow senders can hold up the others' large pieces. A rig on a slow link should use pieces of 64 KiB or less.
+
 A request that gets `ERR missing`, `exists`, `offset`, `checksum`, `format`, `partial` or `finished` has changed nothing (src/rejection.stet explains each). The server closes the connection after `ERR syntax`, `denied`, `busy` or `down`. `ERR down` means that the disk is full or failing, or that the server is stopping, and can also end a `READ` early. After that, or no reply, a write may or may not have been saved.
 
 ## What's proved
