@@ -157,6 +157,47 @@ test "a piece that's damaged, repeated or out of order changes nothing" {
   })
 }
 
+fn first_run() -> List<u8> { concat([model.header_bytes(0, 2, [1]), "abcd"]) }
+
+fn create_with_first_run() {
+  expect send("rig", "CREATE dish 2") == "OK"
+  expect send_bytes("rig", piece_request("dish", 0, first_run())) == "OK 24"
+}
+
+test "a wrong header that's cut is refused at once, so the rig can correct it" {
+  with_server(() => {
+    create_with_first_run()
+    wrong = model.header_bytes(3, 4, [1])
+    expect send_bytes("rig", piece_request("dish", 24, wrong[..10])) == "ERR format"
+    expect send("rig", "STATUS dish") == "OK 2 24 {crc.crc32(0, first_run())} 2 open"
+
+    corrected = concat([model.header_bytes(2, 3, [1]), "ef"])
+    expect send_bytes("rig", piece_request("dish", 24, corrected)) == "OK 46"
+    expect send("rig", "FINISH dish 46 {crc.crc32(0, first_run() + corrected)}") == "OK"
+  })
+}
+
+test "a header that's cut inside a number is taken only if the number could still be right" {
+  low_byte_zero = List.filled_by(16, i => 256 * i)
+  (header, cut, expected) = each(
+    (model.header_bytes(3, 4, [1]), 1, "ERR format"),
+    (model.header_bytes(2, 3, [1]), 1, "OK 25"),
+    (model.header_bytes(2, 1, [1]), 16, "ERR format"),
+    (model.header_bytes(2, 1, [1]), 15, "OK 39"),
+    (model.header_bytes(2, 1 << 63, [1]), 16, "ERR format"),
+    (model.header_bytes(2, 1 << 63, [1]), 15, "OK 39"),
+    (model.header_bytes(2, 3, [7, 7, 9]), 22, "ERR format"),
+    (model.header_bytes(2, 3, [7, 7, 9]), 21, "OK 45"),
+    (model.header_bytes(2, 3, [4_096, 9]), 20, "ERR format"),
+    (model.header_bytes(2, 3, low_byte_zero + [0]), 51, "ERR format"),
+    (model.header_bytes(2, 3, low_byte_zero + [1]), 51, "OK 75"),
+  )
+  with_server(() => {
+    create_with_first_run()
+    expect send_bytes("rig", piece_request("dish", 24, header[..cut])) == expected
+  })
+}
+
 test "when two connections send the same piece at once, it's taken once" {
   with_server(() => {
     expect send("rig", "CREATE dish 2") == "OK"

@@ -5,7 +5,7 @@ import itertools
 import socket
 import zlib
 
-from support.harness import connect, running_server, sideways
+from support.harness import connect, refusal, running_server, sideways
 
 RECORDING = (
     sideways.run_header(0, 2, [1, 2]) + b"aAbB"
@@ -96,13 +96,6 @@ def try_upload(client, name, file, *piece_size):
     except (ConnectionError, ValueError, sideways.Refused):
         return False
     return True
-
-
-def refusal(request):
-    try:
-        request()
-    except sideways.Refused as refused:
-        return refused.args[0]
 
 
 with running_server():

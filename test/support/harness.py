@@ -25,3 +25,10 @@ def running_server(*flags):
 
 def connect():
     return sideways.Client("127.0.0.1", int(os.environ["PORT"]), TOKEN)
+
+
+def refusal(request):
+    try:
+        request()
+    except sideways.Refused as refused:
+        return refused.args[0]
