@@ -51,15 +51,30 @@ pub spec fn Layout.stream_has(self, input: [u8], channel: Int, byte: SampleByte)
   next.stream_has(rest[18 + 2 * next.channels.size..], channel, byte)
 }
 
-// Whether every header in such an input makes sense, as far as it goes.
-pub spec fn Layout.is_well_formed(self, input: [u8]) -> Bool {
+// Whether such an input is the whole of a good recording: every header makes sense, and it ends
+// where a run does.
+pub spec fn Layout.is_good(self, input: [u8]) -> Bool {
   decreases input.size
 
-  if not 0 <= @frames_size() <= input.size { return true }
+  if not 0 <= @frames_size() <= input.size { return false }
   rest = input[@frames_size()..]
-  if not @allows_header(rest) { return false }
-  next = @next(rest) else return true
-  next.has_valid_channels() and next.is_well_formed(rest[18 + 2 * next.channels.size..])
+  next = @next(rest) else return rest.size == 0
+  @has_good_header(rest) and next.is_good(rest[18 + 2 * next.channels.size..])
+}
+
+// Any number of bytes, with no limit.
+pub spec data Ending { bytes: List<u8> }
+
+// Whether such an input is the beginning of any good recording.
+pub spec fn Layout.is_well_formed(self, input: [u8]) -> Bool {
+  opaque
+
+  any ending: Ending { @is_good(input + ending.bytes) }
+}
+
+// Whether the input begins with a whole header that makes sense after this run.
+pub spec fn Layout.has_good_header(self, input: [u8]) -> Bool {
+  @allows_header(input) and @next(input) is some(next) and next.has_valid_channels()
 }
 
 pub spec fn Layout.allows_header(self, input: [u8]) -> Bool {

@@ -123,6 +123,22 @@ pub fn State.add_piece(edit self, name: Name, piece: Piece, limits: Limits = Lim
     }
   }
 
+  // A piece is acknowledged only if the recording can still be made good, and refused for its format
+  // only if it can't.
+  claim every sent: [u8] {
+    if (old self).holds_start_of(name, sent)
+        and piece.is_part_of(sent)
+        and sent.size == piece.offset + piece.bytes.size
+        and (old self).progress(name) is some(earlier)
+        and earlier.awaits(piece) {
+      if meaning.beginning(earlier.decoder.width).is_well_formed(sent) {
+        succeeds
+      } else {
+        fails :format
+      }
+    }
+  }
+
   claim if succeeds {
     (old self).progress(name) is some(earlier)
       and earlier.awaits(piece)

@@ -66,3 +66,51 @@ test "a header that makes no sense is rejected" {
     expect decoder.feed(header) fails :format
   }
 }
+
+fn Decoder.takes(self, piece: [u8]) -> Bool {
+  var decoder = copy self
+  _ = decoder.feed(piece) catch :format { return false }
+  true
+}
+
+fn paused_until(start: Instant) -> Decoder {
+  var decoder = Decoder(2)
+  _ = decoder.feed(header_bytes(0, u64(start), []))
+  decoder
+}
+
+test "whatever part of a header is taken, there's a way to complete it" (
+  start: Instant,
+  wrong_start: u64?,
+  end: u64,
+  channels: List<u16>,
+) {
+  header = header_bytes(wrong_start else u64(start), end, channels.map(channel => Int(channel)))
+  var decoder = paused_until(start)
+  for meant in header {
+    choices = [meant] + List.filled_by(256, byte => u8(byte))
+    taken = choices.first_where(byte => decoder.takes([byte])) else panic("the recording is stuck")
+    _ = decoder.feed([taken])
+  }
+
+  expect decoder.carry.is_empty()
+}
+
+test "a good header is taken wherever it's cut" (a: Instant, b: Instant, channels: Set<Channel>) {
+  header = header_bytes(u64(min(a, b)), u64(max(a, b)), channels.map(channel => Int(channel)))
+  decoder = paused_until(min(a, b))
+  for cut in 0..=header.size { expect decoder.takes(header[..cut]) }
+}
+
+test "near the last instant, one byte can show that a run's end is too early" {
+  start = Int.max_value() - 5
+  decoder = paused_until(start)
+  expect decoder.takes(header_bytes(u64(start), u64(start), [])[..9])
+  expect not decoder.takes(header_bytes(u64(start), u64(start - 1), [])[..9])
+}
+
+test "the last of 4,096 channels has to begin as the only one that's left does" {
+  (last, is_taken) = each((4_095, true), (4_094, false))
+  header = header_bytes(0, 1, List.filled_by(4_095, i => i) + [last])
+  expect Decoder(2).takes(header[..header.size - 1]) == is_taken
+}
