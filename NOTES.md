@@ -1,16 +1,17 @@
 # Notes
 
 ## Open questions
-- **Should a rig be able to take back a bad header?** A piece that ends inside a header is acknowledged before the header can be judged. If that part was wrong, the recording can be neither continued nor finished. Its complete instants can still be read, and the rest has to be uploaded under a new name. The alternative is a command that drops the cut bytes, which would be an exception to rule 3.
 - **Should rigs have room that others can't take?** For now it's first come, first served. Analysts can hold all 64 connections, and a rig then gets `ERR busy`. The alternative is a share for each role or token, which would also limit a lab that has only one.
 
 ## Rules that must always hold
 1. I get back each sample with the value, the channel and the instant that it was recorded with, however my upload was cut into pieces.
 2. When a channel was off, I'm told of a gap and never given zeros. Real zeros aren't a gap, and nor is a period that hasn't been uploaded yet.
-3. Once a piece is acknowledged, no crash or power failure loses it, and I can resume from the byte after it.
+3. Once a piece is acknowledged, no command takes it back, no crash or power failure loses it, and I can resume from the byte after it.
 4. A piece that's damaged, repeated or out of order changes nothing.
 5. What I've read once reads the same later, while the upload goes on and after it.
 6. The server keeps within its memory budget, however long and however many the recordings are.
+7. Whenever a piece of mine is acknowledged, there's still a way to continue that recording and finish it.
+8. A good recording is accepted however it's cut.
 
 ## Other rules
 - The format in README.md is the only one, so an uploader converts whatever its rig writes.
@@ -18,6 +19,8 @@
 - No recording can be deleted.
 - An instant is served only once its whole frame has arrived. The bytes of a cut frame are saved, and wait for the rest.
 - A recording that stops in the middle of a run stays open, and its complete instants can still be read.
+- A piece with several faults gets the first of `missing`, `finished`, `offset`, `checksum` and `format`.
+- A recording that an earlier version left stuck in a wrong header stays open, and its complete instants can be read. Any next piece gets `ERR format`, even an empty one, and FINISH gets `ERR partial`.
 - A repeated piece gets `ERR offset` and a repeated CREATE gets `ERR exists`, but a repeated FINISH gets `OK`.
 - A gap comes as one part. Unbroken samples may come as several, which can be split differently from one read to the next.
 - A channel that was never on reads as one gap.

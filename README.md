@@ -63,6 +63,8 @@ A request is one line of words. Numbers are decimal, and `crc` is zlib's CRC-32.
 
 A part is the line `GAP start end`, or the line `DATA start end size crc` and then `size` bytes. The parts cover each instant from `from` up to `until`, in order. If `until` is less than `to`, the rest hasn't been uploaded.
 
+A piece gets `ERR format` exactly when the recording's bytes, with that piece added, aren't the beginning of any good recording, even if it ends inside a number.
+
 To resume after a lost connection or a restart, ask for `STATUS`, compare its `crc` with your own, and send from byte `received`.
 
 The server receives 16 pieces of over 64 KiB at a time, first come, first served, so 16 slow senders can hold up the others' large pieces. A rig on a slow link should use pieces of 64 KiB or less.

@@ -55,9 +55,8 @@ pub fn Recording.accept(edit self, piece: Piece) -> List<Chunk> {
   }
 
   // A good piece is accepted, wherever it's cut, and no other is.
-  claim if (old @decoder).is_valid() {
-    succeeds == ((old self).awaits(piece) and (old @decoder).would_take(piece.bytes))
-  }
+  claim succeeds == ((old self).awaits(piece) and (old @decoder).would_take(piece.bytes))
+  claim if fails and (old self).awaits(piece) { fails :format }
 
   claim every rest: [u8] {
     if (old self).awaits(piece)
@@ -113,9 +112,11 @@ fn add_channels(edit channels: Set<Channel>, chunks: [Chunk]) {
   }
 }
 
-// Returns a chunk for each part of the bytes that completes any frames.
+// Returns a chunk for each part of the bytes that completes any frames. Even an empty piece is fed,
+// since an earlier version may have left the decoder in a header that can't be completed.
 fn decode(edit decoder: Decoder, bytes: [u8]) -> List<Chunk> {
-  claim if (old decoder).is_valid() { succeeds == (old decoder).would_take(bytes) }
+  claim succeeds == (old decoder).would_take(bytes)
+  claim if fails { fails :format }
   claim every input: [u8] {
     if bytes.is_prefix_of(input) and (old decoder).would_take(input) { succeeds }
   }
@@ -124,7 +125,7 @@ fn decode(edit decoder: Decoder, bytes: [u8]) -> List<Chunk> {
   claim if succeeds { are_next(old decoder, result, decoder) }
 
   var chunks = List<Chunk>(), at: Size = 0
-  while at < bytes.size {
+  loop {
     // The chunks so far are what the bytes so far would give if they were fed at once.
     invariant at <= bytes.size and decodes_to(old decoder, bytes[..at], chunks, decoder)
 
@@ -137,9 +138,8 @@ fn decode(edit decoder: Decoder, bytes: [u8]) -> List<Chunk> {
     if not runs.is_empty() { chunks.push(Chunk { end: decoder.complete_until(), runs }) }
     proof one_more_part(old decoder, bytes[..at], earlier, before, part, found, chunks, decoder)
     at += part.size
+    if at == bytes.size { return chunks }
   }
-
-  chunks
 }
 
 // Ends the upload, if the client agrees on the size and the CRC-32 of the whole recording.

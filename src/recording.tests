@@ -34,7 +34,7 @@ test "the saved bytes of a cut frame or header can't be dropped or changed" {
     ("ab", "abc", "ab"),
     ("ab", "abc", "xyc"),
     ("ab", "abcdef", "abcd"),
-    ("ab", "abcdefghij", "abcdefgh"),
+    ("ab", "abcdefgh\u{2}\u{0}", "abcdefgh"),  // The next header starts at 2.
   )
   (earlier, later) = (recording_of(before), recording_of(after))
   expect later.continues(earlier)
@@ -46,5 +46,5 @@ test "the checksum changes only with new bytes, and a finished recording stays a
   finished = Recording { ..open, is_finished: true }
   expect finished.continues(open) and not open.continues(finished)
   expect not Recording { ..open, checksum: 0 }.continues(open)
-  expect not Recording { ..recording_of("abcdefghi"), is_finished: true }.continues(finished)
+  expect not Recording { ..recording_of("abcdefgh\u{2}"), is_finished: true }.continues(finished)
 }

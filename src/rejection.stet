@@ -4,6 +4,6 @@ pub type Rejection =
   | exists    // A recording already has that name.
   | offset    // The server has a different number of bytes than the client thinks.
   | checksum  // The bytes don't match their CRC-32.
-  | format    // The piece has a run header that makes no sense.
+  | format    // A run header makes no sense, or is cut and can't be completed so that it does.
   | partial   // The recording can't be finished in the middle of a run.
   | finished  // The recording takes no more pieces.

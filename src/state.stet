@@ -123,8 +123,8 @@ pub fn State.add_piece(edit self, name: Name, piece: Piece, limits: Limits = Lim
     }
   }
 
-  // A piece is acknowledged only if the recording can still be made good, and refused for its format
-  // only if it can't.
+  // A piece is acknowledged only if the recording can still be made good, and refused for its
+  // format only if it can't.
   claim every sent: [u8] {
     if (old self).holds_start_of(name, sent)
         and piece.is_part_of(sent)

@@ -2,10 +2,10 @@
 //
 // A recording is a series of runs. Each has a header, and then a frame for each of its instants. A
 // frame is one sample from each of the run's channels, in the order that the header lists them.
-part proofs/stream
+part proofs/stream, proofs/cut_header
 
 import bytes { Bytes }
-import ./meaning { Layout, SampleByte }
+import ./meaning { Ending, Layout, SampleByte }
 import ./rejection { Rejection }
 import ./units { Channel, Instant, Width, max_channels }
 
@@ -61,8 +61,9 @@ pub fn Decoder.feed(edit self, piece: [u8]) -> List<Run> {
     }
   }
 
-  // It takes just the pieces that keep to the format, wherever they're cut.
+  // It takes just the pieces after which the recording can still be good, wherever they're cut.
   claim succeeds == (old self).would_take(piece)
+  claim if fails { fails :format }
   claim if fails {
     every later: [u8] { not (old self).would_take(piece + later) }
   }
@@ -113,8 +114,7 @@ pub fn Decoder.feed(edit self, piece: [u8]) -> List<Run> {
         == @awaited.layout(@width).complete_until(input[at..] + later)
     }
 
-    prove (old self).would_take(piece + [])
-      == @awaited.layout(@width).is_well_formed(input[at..] + [])
+    proof with_nothing_later(old self, piece, @awaited.layout(@width), input[at..])
     if @awaited.is_empty() {
       proof bad_header_stays_bad(@awaited.layout(@width), input[at..])
       header = parse_header(input[at..], @awaited.end) else break
@@ -132,6 +132,8 @@ pub fn Decoder.feed(edit self, piece: [u8]) -> List<Run> {
     }
   }
 
+  proof judging_the_carry(@awaited.layout(@width), input[at..])
+  if @awaited.is_empty() { check_cut_header(input[at..], @awaited.end) }
   @carry = input[at..]
   runs
 }
@@ -143,6 +145,7 @@ fn Header.size(self) -> Size { fixed_header_size + 2 * @channels.size }
 // Returns none if the header hasn't all arrived. Each run has to start where the last one ended,
 // which also catches a wrong sample width, since samples then get read as a header.
 fn parse_header(input: [u8], start: Instant) -> Header? {
+  claim if fails { fails :format }
   claim if succeeds and result is some(header) { header.size() <= input.size }
   claim if succeeds {
     every before: Layout {
@@ -190,6 +193,67 @@ fn parse_channels(list: [u8]) -> List<Channel> {
   channels
 }
 
+// Fails unless the rest of this header could still make it good. Its bytes are about to be
+// acknowledged, and can't be taken back. `parse_header` has judged the fixed part, if that's whole.
+fn check_cut_header(cut: [u8], start: Instant) {
+  claim if fails { fails :format and not cut.is_empty() }
+  claim every before: Layout {
+    if before.end == start and before.allows_header(cut) and before.next(cut) is none {
+      succeeds == begins_good_header(before, cut)
+    }
+  }
+
+  if cut.size < fixed_header_size {
+    pause = longest_pause(start)
+    proof judging_cut_numbers(cut, pause, start)
+    _ = parse_header(cut + pause[cut.size..], start)
+  } else {
+    proof judging_cut_channels(cut)
+    check_cut_channels(cut[fixed_header_size..])
+  }
+}
+
+// This header has the latest end and the lowest count, so if its bytes can't complete a number that
+// was cut, none can.
+fn longest_pause(start: Instant) -> List<u8> {
+  claim is_longest_pause(result, start)
+
+  var header = List<u8>()
+  header.put_le64(u64(start))
+  header.put_le64(u64(Int.max_value()))
+  header.put_le16(0)
+  header
+}
+
+// The count is at most `max_channels`, so there are always enough left for those not yet begun.
+fn check_cut_channels(list: [u8]) {
+  claim succeeds == can_go_on(list)
+
+  listed = parse_channels(list)
+  if list.size % 2 == 1 and unlisted_channel(list[list.size - 1], listed) is none {
+    fail Rejection.format
+  }
+}
+
+fn unlisted_channel(low_byte: u8, listed: [Channel]) -> Channel? {
+  claim if result is some(channel) {
+    channel % 256 == low_byte and not listed.has(channel)
+  } else {
+    every channel: Channel { channel % 256 != low_byte or listed.has(channel) }
+  }
+
+  for high_byte in 0..max_channels / 256 {
+    invariant every lower: Channel {
+      if lower / 256 < high_byte and lower % 256 == low_byte { listed.has(lower) }
+    }
+
+    channel = Channel(256 * high_byte + low_byte)
+    if not listed.has(channel) { return channel }
+  }
+
+  none
+}
+
 // Returns as many of the awaited frames as the input has. With no channels on, that's all of them.
 fn whole_frames(input: [u8], awaited: Header, width: Width) -> Run {
   frame_size = awaited.channels.size * width
@@ -219,7 +283,7 @@ pub spec fn Run.column_has(self, position: Int, byte: SampleByte) -> Bool {
 pub spec fn Header.has_no_repeats(self) -> Bool { @channels.all_distinct(channel => channel) }
 
 pub spec fn Decoder.is_valid(self) -> Bool {
-  @awaited.has_no_repeats() and @would_take([]) and @would_complete([]) == @awaited.start
+  @awaited.has_no_repeats() and @would_complete([]) == @awaited.start
 }
 
 pub spec fn Run.fits(self, width: Int, from: Int, to: Int) -> Bool {
