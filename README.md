@@ -75,13 +75,13 @@ A request that gets `ERR missing`, `exists`, `offset`, `checksum`, `format`, `pa
 
 The claims compare the server with the format above, which src/meaning.stet restates without using the server's code.
 
-- **A good piece is accepted, and no other is,** wherever it's cut. A good one has the right offset and checksum, is for an open recording, and keeps to the format. A header that's cut is judged later, once its first 18 bytes have arrived and again when it's whole. A refused piece changes nothing.
+- **A good piece is accepted, and no other is,** wherever it's cut. A good one has the right offset and checksum, is for an open recording, and leaves its bytes the beginning of some good recording. If only the last is wrong, it gets `ERR format`. A refused piece changes nothing.
 - **After each piece, the store has just the samples in the whole frames so far,** each once and with its value, channel and instant. Rearranging, finishing and changes to other recordings keep that true.
 - **The size and the checksum that an upload resumes from** are those of all the bytes accepted.
 - **A read gives just what was recorded.** Its samples are exact, and a gap has no instant at which the channel was on, whatever is uploaded later. Each step's parts go on from the last with no hole or overlap, starting at `from` and ending at `until`.
 - **A read stops at `to`, or at the first instant whose frame hasn't all arrived,** and no sooner.
 - **No write alters the samples or gaps that are stored for a complete instant.** A command that's added later has to prove that too.
-- `FINISH` is accepted exactly when the size and checksum agree and the decoder is between runs. That the decoder knows when it is between runs is only tested.
+- **`FINISH` is accepted exactly when the size and checksum agree, and the bytes are the whole of a good recording.** So after any acknowledged piece, there's still a way to continue and finish. That way may be longer than any disk, if a header promises that many frames.
 
 **Where the proofs stop:**
 - They're about the functions that a request calls, and not the bytes on the connection.

@@ -195,6 +195,7 @@ pub spec fn Recording.is_partway_through(self, whole: [u8]) -> Bool {
   @received <= whole.size
     and @checksum == crc.crc32_of(0, whole[..@received])
     and @decoder.would_take(whole[@received..]) == beginning.is_well_formed(whole)
+    and @decoder.would_end_well(whole[@received..]) == beginning.is_good(whole)
     and @decoder.would_complete(whole[@received..]) == beginning.complete_until(whole)
 }
 
@@ -231,6 +232,7 @@ pub spec fn mean_the_same(
   rest: [u8],
 ) -> Bool {
   before.would_take(input) == after.would_take(rest)
+    and before.would_end_well(input) == after.would_end_well(rest)
     and before.would_complete(input) == after.would_complete(rest)
     and every channel: Channel, byte: SampleByte {
       before.would_find(input, channel, byte)

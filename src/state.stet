@@ -180,6 +180,18 @@ pub fn State.finish(edit self, name: Name, size: Size, checksum: u32) {
       and checksum == earlier.checksum
       and earlier.decoder.is_between_runs())
 
+  // Once all of a good recording has been sent it can be finished, and nothing else can.
+  claim every sent: [u8] {
+    if (old self).holds_start_of(name, sent)
+        and (old self).progress(name) is some(earlier)
+        and earlier.received == sent.size {
+      succeeds
+        == (size == sent.size
+          and checksum == earlier.checksum
+          and meaning.beginning(earlier.decoder.width).is_good(sent))
+    }
+  }
+
   claim every whole: [u8] {
     if (old self).holds_start_of(name, whole) { @holds_start_of(name, whole) }
   }

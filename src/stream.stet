@@ -72,6 +72,14 @@ pub fn Decoder.feed(edit self, piece: [u8]) -> List<Run> {
     every later: [u8] { (old self).would_take(piece + later) == @would_take(later) }
   }
 
+  // It's between runs exactly when the bytes so far are the whole of a good recording.
+  claim if succeeds { @would_end_well([]) == @is_between_runs() }
+  claim if succeeds {
+    every later: [u8] {
+      (old self).would_end_well(piece + later) == @would_end_well(later)
+    }
+  }
+
   // An instant is complete exactly when its whole frame has arrived.
   claim if succeeds { @would_complete([]) == @complete_until() }
   claim if succeeds {
@@ -107,6 +115,11 @@ pub fn Decoder.feed(edit self, piece: [u8]) -> List<Run> {
     invariant every later: [u8] {
       (old self).would_take(piece + later)
         == @awaited.layout(@width).is_well_formed(input[at..] + later)
+    }
+
+    invariant every later: [u8] {
+      (old self).would_end_well(piece + later)
+        == @awaited.layout(@width).is_good(input[at..] + later)
     }
 
     invariant every later: [u8] {
@@ -283,7 +296,9 @@ pub spec fn Run.column_has(self, position: Int, byte: SampleByte) -> Bool {
 pub spec fn Header.has_no_repeats(self) -> Bool { @channels.all_distinct(channel => channel) }
 
 pub spec fn Decoder.is_valid(self) -> Bool {
-  @awaited.has_no_repeats() and @would_complete([]) == @awaited.start
+  @awaited.has_no_repeats()
+    and @would_complete([]) == @awaited.start
+    and @would_end_well([]) == @is_between_runs()
 }
 
 pub spec fn Run.fits(self, width: Int, from: Int, to: Int) -> Bool {
@@ -307,6 +322,10 @@ pub spec fn Decoder.would_find(self, later: [u8], channel: Channel, byte: Sample
 
 pub spec fn Decoder.would_take(self, later: [u8]) -> Bool {
   @awaited.layout(@width).is_well_formed(@carry + later)
+}
+
+pub spec fn Decoder.would_end_well(self, later: [u8]) -> Bool {
+  @awaited.layout(@width).is_good(@carry + later)
 }
 
 pub spec fn Decoder.would_complete(self, later: [u8]) -> Int {

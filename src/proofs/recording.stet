@@ -30,6 +30,10 @@ proof fn one_more_part(
   require decodes_to(first, done, earlier, before)
   require every later: [u8] { before.would_take(part + later) == after.would_take(later) }
   require every later: [u8] {
+    before.would_end_well(part + later) == after.would_end_well(later)
+  }
+
+  require every later: [u8] {
     before.would_complete(part + later) == after.would_complete(later)
   }
 
