@@ -25,11 +25,11 @@ data Options is cli.Cli {
 // Nothing is ever deleted, so rewriting the whole store to erase old rows would be wasted work.
 const store_options: saved_state.Options = saved_state.Options { erase_within: forever }
 
-fn run_listener(address: net.Address, tokens: access.Tokens) {
+fn run_listener(address: net.Address, listener_options: listener.Options, tokens: access.Tokens) {
   has_listened = listener.serve(
     address.host,
     address.port,
-    talk.options,
+    listener_options,
     port => Console.line("listening on {address.line_with_port(port)}"),
     connection => talk.handle_connection(edit connection, tokens),
     talk.send_goodbye,
@@ -37,15 +37,17 @@ fn run_listener(address: net.Address, tokens: access.Tokens) {
   if not has_listened { tasks.quit(1) }
 }
 
-// The exit code is 2 for a bad setting, 3 if the data is in use, 4 if it's damaged, and 1 for any
-// other failure.
-fn main() {
+fn run_server(listener_options: listener.Options) {
   system.private_file_modes()  // so that this machine's other users can't read what it saves
   options = cli.read<Options>("sideways")
   tasks.set_process_memory_limit(options.memory << 20)
   tokens = access.tokens_from_env()
   data: Path = options.data?.path() else "data"
   with saved_state.Store = saved_state_disk.open_in(database, data, store_options) {
-    database.upkeep().run(() => run_listener(options.listen, tokens))
+    database.upkeep().run(() => run_listener(options.listen, listener_options, tokens))
   }
 }
+
+// The exit code is 2 for a bad setting, 3 if the data is in use, 4 if it's damaged, and 1 for any
+// other failure.
+fn main() { run_server(talk.options) }

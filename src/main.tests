@@ -10,17 +10,23 @@ const uploader_token = "uploader-0123456789"
 const analyst_token = "analyst-0123456789"
 const token_in_both = "in-both-0123456789"
 
-fn with_server(scenario: fn()) {
-  scenarios.run(
-    main,
-    settings: [
-      "--listen",
-      "127.0.0.1:8090",
-      "UPLOADERS=rig:{uploader_token},bo:{token_in_both}",
-      "ANALYSTS=ann:{analyst_token},bo:{token_in_both}",
-    ],
-    scenario,
-  )
+const server_settings: List<Text> = [
+  "--listen",
+  "127.0.0.1:8090",
+  "UPLOADERS=rig:{uploader_token},bo:{token_in_both}",
+  "ANALYSTS=ann:{analyst_token},bo:{token_in_both}",
+]
+
+fn with_server(scenario: fn()) { scenarios.run(main, settings: server_settings, scenario) }
+
+// A scene has no memory limit for the number of connections to follow from. test/connections.py
+// checks the real numbers.
+fn with_connections(count: Int, scenario: fn()) {
+  options = listener.Options { ..talk.options, max_connections: count }
+  scenarios.run(() => {
+    run_server(options) catch e { panic("the server failed: {e}") }
+    0
+  }, settings: server_settings, scenario)
 }
 
 // Signs in and sends a request on the named connection, which stays open. Returns the reply, which
@@ -481,5 +487,44 @@ test "a shutdown doesn't wait for an idle client" {
     expect since.exit_codes() == [0]
     elapsed_ms = checkpoint().at - since.at
     expect elapsed_ms < 1000
+  })
+}
+
+// ## Sharing the connections
+
+fn sign_in(connection: Str, token: Str) -> Text {
+  write_bytes(connection, "AUTH {token}\n", 1s).bytes().utf8_lossy().trim_end()
+}
+
+// They all sign in at the same time. Returns how many were let in.
+fn sign_in_crowd(name: Str, count: Size, token: Str) -> Int {
+  replies = tasks.map_index(count, i => write_bytes("{name}-{i}", "AUTH {token}\n", 1s))
+  for reply in replies {
+    expect reply.bytes() == if reply.is_closed() { "ERR busy\n" } else { "OK\n" }
+  }
+
+  replies.count(reply => not reply.is_closed())
+}
+
+test "a crowd of analysts leaves room for rigs" {
+  with_connections(64, () => {
+    expect sign_in_crowd("analyst", 64, analyst_token) == 48
+    expect sign_in_crowd("rig", 16, uploader_token) == 16
+  })
+}
+
+test "a slow rig isn't thrown off to make room" {
+  with_connections(64, () => {
+    expect send("rig", "CREATE dish 2") == "OK"
+    expect sign_in_crowd("other", 63, uploader_token) == 63
+    var unsent = piece_request("dish", 0, rig.stream())
+    begin_request("rig", unsent[..50])
+    unsent.remove_range(0, 50)
+    for i in 0..9 {
+      expect write_bytes("rig", [unsent.remove(0)], 10s).bytes() == ""
+      expect sign_in("late-{i}", analyst_token) == "ERR busy"
+    }
+
+    expect write_bytes("rig", unsent, 10s).bytes() == "OK 126\n"
   })
 }

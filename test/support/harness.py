@@ -9,12 +9,14 @@ sys.path.insert(0, str(pathlib.Path(__file__).resolve().parents[2] / "client"))
 import sideways
 
 TOKEN = "0123456789abcdef0123"
+ANALYST_TOKEN = "fedcba9876543210fedc"
 
 
 @contextlib.contextmanager
 def running_server(*flags):
     command = [os.environ["PROGRAM"], "--listen", f"127.0.0.1:{os.environ['PORT']}", *flags]
-    settings = {**os.environ, "UPLOADERS": f"rig:{TOKEN}", "BACKUP_SENT": "none"}
+    tokens = {"UPLOADERS": f"rig:{TOKEN}", "ANALYSTS": f"ann:{ANALYST_TOKEN}"}
+    settings = {**os.environ, **tokens, "BACKUP_SENT": "none"}
     with subprocess.Popen(command, env=settings, stdout=subprocess.PIPE) as server:
         try:
             assert server.stdout.readline().startswith(b"listening"), "the server didn't start"
@@ -23,8 +25,8 @@ def running_server(*flags):
             server.kill()
 
 
-def connect():
-    return sideways.Client("127.0.0.1", int(os.environ["PORT"]), TOKEN)
+def connect(token=TOKEN):
+    return sideways.Client("127.0.0.1", int(os.environ["PORT"]), token)
 
 
 def refusal(request):
