@@ -528,3 +528,78 @@ test "a slow rig isn't thrown off to make room" {
     expect write_bytes("rig", unsent, 10s).bytes() == "OK 126\n"
   })
 }
+
+// These end a connection, whoever sends them.
+table Blunder | line: Text        | reply: Str {
+  wrong_token | "AUTH guess"      | "ERR denied\n"
+  bad_line    | "HELLO"           | "ERR syntax\n"
+  long_line   | "x".repeat(2_000) | "ERR syntax\n"
+}
+
+type Act = as_analyst | as_both | as_uploader | blunder(Blunder) | hang_up
+type Caller = Int where 0 <= it < 8
+type Connections = Int where 1 <= it <= 7
+
+test "analysts get just their share, whoever comes and goes" (
+  connections: Connections,
+  steps: List<(Caller, Act)>,
+) {
+  set_time_limit(120s)
+  share = [0, 0, 1, 2, 3, 3, 4, 5][connections]
+  with_connections(connections, () => {
+    var analysts = Set<Caller>(), rigs = Set<Caller>()
+    for (caller, act) in steps.first_items(40) {
+      name = "caller-{caller}"
+      analysts.swap_remove(caller)
+      rigs.swap_remove(caller)
+      has_room = analysts.size + rigs.size < connections
+      match act {
+        :as_analyst | :as_both => {
+          if has_room and analysts.size < share { analysts.add(caller) }
+          reply = sign_in(name, if act is :as_both { token_in_both } else { analyst_token })
+          expect reply == if analysts.has(caller) { "OK" } else { "ERR busy" }
+        }
+        :as_uploader => {
+          if has_room { rigs.add(caller) }
+          expect sign_in(name, uploader_token) == if has_room { "OK" } else { "ERR busy" }
+        }
+        :blunder(blunder) => {
+          reply = write_bytes(name, "{blunder.line}\n", 1s).bytes()
+          expect reply == if has_room { blunder.reply } else { "ERR busy\n" }
+        }
+        :hang_up => {}
+      }
+
+      if not analysts.has(caller) and not rigs.has(caller) { scenarios.close(name) }
+      scenarios.wait(100ms)
+    }
+
+    free = connections - analysts.size - rigs.size
+    places = min(free, share - analysts.size)
+    expect sign_in_crowd("analyst", connections, analyst_token) == places
+    expect sign_in_crowd("rig", connections, uploader_token) == free - places
+  })
+}
+
+test "analysts who race for places get just their share" {
+  with_connections(8, () => {
+    expect sign_in_crowd("early", 4, analyst_token) == 4
+    expect simulate(only: [], () => sign_in_crowd("late", 4, analyst_token)) == 2
+  })
+}
+
+test "analysts who go silent give up their places" {
+  with_connections(4, () => {
+    expect sign_in_crowd("silent", 4, analyst_token) == 3
+    scenarios.wait(11m)
+    expect sign_in_crowd("next", 4, analyst_token) == 3
+  })
+}
+
+test "a rig that's refused as an analyst gets its earlier replies, and no later ones" {
+  with_connections(4, () => {
+    expect sign_in_crowd("analyst", 3, analyst_token) == 3
+    reply = exchange("rig", uploader_token, "STATUS dish\nAUTH {analyst_token}\nLIST\n")
+    expect reply.bytes() == "ERR missing\nERR busy\n" and reply.is_closed()
+  })
+}
