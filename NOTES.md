@@ -1,7 +1,8 @@
 # Notes
 
 ## Open questions
-- **Should rigs have room that others can't take?** For now it's first come, first served. Analysts can hold all 64 connections, and a rig then gets `ERR busy`. The alternative is a share for each role or token, which would also limit a lab that has only one.
+- **Should a run that's too long ever to be sent be refused?** A header may promise frames up to instant 2^63 - 1, which is more than any disk holds. The format calls that good, so it's accepted (rule 8), but in practice the recording can only be continued and read, and never finished (rule 7).
+- **Will rigs and analysts ever share one public address?** Once three quarters of the connections are taken, an Internet address that holds half of them gets no more, whatever its token. So 48 analysts behind it would still shut out a rig behind it. Addresses on this machine or a private network have no such limit.
 
 ## Rules that must always hold
 1. I get back each sample with the value, the channel and the instant that it was recorded with, however my upload was cut into pieces.
@@ -12,6 +13,7 @@
 6. The server keeps within its memory budget, however long and however many the recordings are.
 7. Whenever a piece of mine is acknowledged, there's still a way to continue that recording and finish it.
 8. A good recording is accepted however it's cut.
+9. Analysts never hold more than their share of the connections, and a place that's given up is never lost.
 
 ## Other rules
 - The format in README.md is the only one, so an uploader converts whatever its rig writes.
@@ -24,8 +26,10 @@
 - A repeated piece gets `ERR offset` and a repeated CREATE gets `ERR exists`, but a repeated FINISH gets `OK`.
 - A gap comes as one part. Unbroken samples may come as several, which can be split differently from one read to the next.
 - A channel that was never on reads as one gap.
-- A token that's in both ANALYSTS and UPLOADERS can only read.
+- A token that's in both ANALYSTS and UPLOADERS can only read, and counts as an analyst's.
+- A connection counts once, by the token that it last gave. An analyst's place is free again when it signs in as an uploader, or ends in any way.
+- Nobody who has signed in is thrown off to make room for another connection. One that hasn't signed in may be.
 - At most 16 pieces of over 64 KiB are received at once, first come, first served. Another waits its turn, and gets `ERR busy` after 90 seconds.
 - A piece has two minutes to arrive once its turn has come. A connection is closed with no reply after that, after a minute's silence inside a request, or after ten minutes between requests.
-- After 30 wrong tokens from an address on the Internet, tokens of under 16 bytes are refused from it for a while. Right tokens never count toward that.
+- After 30 wrong tokens from an address on the Internet, tokens of under 16 bytes are refused from it for a while. Right tokens never count toward that, even if they get `ERR busy`.
 - The Python client refuses to upload an empty file. If it's given a request during a read, it ends that read.

@@ -10,6 +10,8 @@ A TCP server that takes recordings ordered by time and serves them ordered by ch
 
 `UPLOADERS` and the optional `ANALYSTS` are comma-separated `name:token` pairs. Analysts can only read. Nothing is encrypted, so use a trusted network or a tunnel. `--memory` is the budget in MiB. The default and least is 256, which allows 64 connections.
 
+Uploaders may use all of the connections. Analysts together may hold three quarters of them, rounded down: 48 of 64, or 56 of the 75 that 300 MiB allows. An analyst's `AUTH` beyond that gets `ERR busy`.
+
 Once it's listening, run this with `PYTHONPATH=client python3`:
 
 ```python
@@ -82,6 +84,7 @@ The claims compare the server with the format above, which src/meaning.stet rest
 - **A read stops at `to`, or at the first instant whose frame hasn't all arrived,** and no sooner.
 - **No write alters the samples or gaps that are stored for a complete instant.** A command that's added later has to prove that too.
 - **`FINISH` is accepted exactly when the size and checksum agree, and the bytes are the whole of a good recording.** So after any acknowledged piece, there's still a way to continue and finish. That way may be longer than any disk, if a header promises that many frames.
+- **The analysts' places never come to more than three quarters of the connections,** and one is refused only when they're all taken. That each analyst's connection holds just one, and gives it back, is only tested.
 
 **Where the proofs stop:**
 - They're about the functions that a request calls, and not the bytes on the connection.
@@ -91,6 +94,6 @@ The claims compare the server with the format above, which src/meaning.stet rest
 
 **Checked on every write,** which is refused otherwise: progress is never taken back; each byte received is either decoded or saved with its cut frame or header; frames that wait to be rearranged are saved only for new instants, and never edited; a block never changes; one write saves at most 8,192 blocks; and as many bytes of samples are stored as were decoded.
 
-**Only tested:** parsing requests and writing replies, including the loop that sends a read's steps; the Python client; `LIST` and `CHANNELS`; tokens; that acknowledged pieces survive crashes, power failures and a bad disk; the sizes of batches, and that rearranging keeps up; and the memory budget, the time limits and the limit on connections.
+**Only tested:** parsing requests and writing replies, including the loop that sends a read's steps; the Python client; `LIST` and `CHANNELS`; tokens; a recording that an earlier version left stuck; that acknowledged pieces survive crashes, power failures and a bad disk; the sizes of batches, and that rearranging keeps up; and the memory budget, the time limits and the limit on connections.
 
 In one trial with the default budget, a 40 GiB recording of 512 channels went in at about 33 MiB a second, and memory peaked at 158 MiB. All uploads share that rate, and pieces under 64 KiB are slower. A rig that scans 4,096 channels a few at a time goes in at about 1.5 MiB a second, and can take three times its size on disk. slow/memory.sh fills the store with 10 GiB and then runs the most awkward uploads on all 64 connections, which peaked at 183 MiB.

@@ -10,6 +10,7 @@ import server/listener
 import server/saved_state
 import server/saved_state_disk
 import ./access
+import ./places { AnalystPlaces, Places }
 import ./state { database }
 import ./talk
 
@@ -26,15 +27,17 @@ data Options is cli.Cli {
 const store_options: saved_state.Options = saved_state.Options { erase_within: forever }
 
 fn run_listener(address: net.Address, listener_options: listener.Options, tokens: access.Tokens) {
-  has_listened = listener.serve(
-    address.host,
-    address.port,
-    listener_options,
-    port => Console.line("listening on {address.line_with_port(port)}"),
-    connection => talk.handle_connection(edit connection, tokens),
-    talk.send_goodbye,
-  )
-  if not has_listened { tasks.quit(1) }
+  with AnalystPlaces = Places(listener_options.effective_max_connections()) {
+    has_listened = listener.serve(
+      address.host,
+      address.port,
+      listener_options,
+      port => Console.line("listening on {address.line_with_port(port)}"),
+      connection => talk.handle_connection(edit connection, tokens),
+      talk.send_goodbye,
+    )
+    if not has_listened { tasks.quit(1) }
+  }
 }
 
 fn run_server(listener_options: listener.Options) {

@@ -549,6 +549,7 @@ test "analysts get just their share, whoever comes and goes" (
   with_connections(connections, () => {
     var analysts = Set<Caller>(), rigs = Set<Caller>()
     for (caller, act) in steps.first_items(40) {
+      if act is :hang_up and not analysts.has(caller) and not rigs.has(caller) { continue }
       name = "caller-{caller}"
       analysts.swap_remove(caller)
       rigs.swap_remove(caller)

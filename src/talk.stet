@@ -8,6 +8,7 @@ import server/rules
 import server/slots
 import server/store
 import ./access { Role, Tokens }
+import ./places { AnalystPlaces, Place }
 import ./protocol { Request }
 import ./reading { Cursor }
 import ./recording { Piece, Recording }
@@ -37,14 +38,24 @@ pub const options: listener.Options = listener.Options {
 }
 
 pub fn handle_connection(edit connection: listener.Connection, tokens: Tokens) {
-  var role = Role.stranger
+  var role = Role.stranger, place: Place? = none
   loop {
     connection.mark_idle()
     line = connection.read_line(max_line_size)
 
     // After a bad line there's no telling where the next request begins, so the connection ends.
     request = protocol.parse(line) else return connection.send("ERR syntax\n")
-    if request is :auth(token) { role = tokens.role_of(connection.socket, token) }
+    if request is :auth(token) {
+      role = tokens.role_of(connection.socket, token)
+      if role is not :analyst {
+        place = none
+      } else if place is none {
+        place = AnalystPlaces.reserve() else return connection.send("ERR busy\n")
+      }
+
+      connection.evict_when_full = :never  // or a newcomer could throw off a slow sender
+    }
+
     if not role.allows(request) { return connection.send("ERR denied\n") }
 
     respond(edit connection, request) catch e {
