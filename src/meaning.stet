@@ -77,6 +77,7 @@ pub spec fn Layout.has_good_header(self, input: [u8]) -> Bool {
   @allows_header(input) and @next(input) is some(next) and next.has_valid_channels()
 }
 
+// Whether the start, the end and the count make sense, if the input has all three.
 pub spec fn Layout.allows_header(self, input: [u8]) -> Bool {
   input.size < 18
     or (input.load_le64(0) == @end

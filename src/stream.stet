@@ -106,6 +106,7 @@ pub fn Decoder.feed(edit self, piece: [u8]) -> List<Run> {
       @awaited.has_no_repeats() and runs_fit(runs, @width, (old @awaited).start, @awaited.start)
     }
 
+    // What's left has the same samples, good beginnings, good endings and complete instants.
     invariant every later: [u8], channel: Channel, byte: SampleByte {
       (old @awaited).layout(@width).stream_has(input + later, channel, byte)
         == (runs_have(runs, channel, byte)
@@ -256,10 +257,6 @@ fn unlisted_channel(low_byte: u8, listed: [Channel]) -> Channel? {
   }
 
   for high_byte in 0..max_channels / 256 {
-    invariant every lower: Channel {
-      if lower / 256 < high_byte and lower % 256 == low_byte { listed.has(lower) }
-    }
-
     channel = Channel(256 * high_byte + low_byte)
     if not listed.has(channel) { return channel }
   }

@@ -62,15 +62,6 @@ proof fn some_channel_is_left(list: [u8]) {
   }
 }
 
-proof fn one_more_channel(list: [u8], longer: [u8], channel: Int) {
-  require is_valid_so_far(list) and channel < 4_096 and not lists(list, channel)
-  require list.is_prefix_of(longer) and longer.size / 2 == list.size / 2 + 1
-  require channel_at(longer, list.size / 2) == channel
-  claim is_valid_so_far(longer)
-
-  prove every i in 0..list.size / 2 { channel_at(longer, i) == channel_at(list, i) }
-}
-
 proof fn whole_channels_go_on(before: Layout, cut: [u8]) {
   require 18 <= cut.size and cut.size <= 18 + 2 * Int(cut.load_le16(16)) and cut.size % 2 == 0
   require before.allows_header(cut) and is_valid_so_far(cut[18..])
@@ -79,16 +70,12 @@ proof fn whole_channels_go_on(before: Layout, cut: [u8]) {
 
   if before.next(cut) is some(next) {
     prove every i in 0..next.channels.size { next.channels[i] == channel_at(cut[18..], i) }
-    prove before.has_good_header(cut)
-    prove cut + [] == cut
-    ends_header(before, cut, Ending { bytes: [] })
   } else {
     some_channel_is_left(cut[18..])
     prove every channel in 0..4_096 {
       if not lists(cut[18..], channel) { begins_good_header(before, cut) }
     } by {
       spec more: List<u8> = [u8(channel % 256), u8(channel / 256)]
-      one_more_channel(cut[18..], (cut + more)[18..], channel)
       whole_channels_go_on(before, cut + more)
       shorter_begins_too(before, cut, more)
     }
@@ -109,8 +96,7 @@ proof fn cut_channels_go_on(before: Layout, cut: [u8]) {
       }
     } by {
       spec more: List<u8> = [u8(channel / 256)]
-      one_more_channel(cut[18..], (cut + more)[18..], channel)
-      whole_channels_go_on(before, cut + more)
+      whole_channels_go_on(before, cut + more)  // The high byte makes the last channel whole.
       shorter_begins_too(before, cut, more)
     }
   }
@@ -160,22 +146,6 @@ proof fn longest_pause_is_best(before: Layout, header: [u8], padded: [u8], pause
   }
 
   claim before.allows_header(padded)
-
-  loads_same(header, 0, pause, 0)
-  loads_same(padded, 0, pause, 0)
-  prove padded.load_le64(0) == before.end
-  loaded_word_has_bytes(pause, 8)
-  prove pause[8] == 255
-    and pause[9] == 255
-    and pause[10] == 255
-    and pause[11] == 255
-    and pause[12] == 255
-    and pause[13] == 255
-    and pause[14] == 255
-    and pause[15] == 127
-  prove header.load_le64(8) <= padded.load_le64(8)
-  prove padded.load_le64(8) < 1 << 63
-  prove padded.load_le16(16) < 256
 }
 
 proof fn judging_cut_numbers(cut: [u8], pause: [u8], start: Int) {

@@ -94,7 +94,7 @@ proof fn passing_a_header(awaited: Header, next: Header, width: Width, input: [u
     }
 
     same_ending_will_do(before, input, after, rest, later)
-    same_ending_will_do(after, rest, before, input, later)
+    same_ending_will_do(after, rest, before, input, later)  // and the other way round
   }
 
   claim every later: [u8], channel: Channel, byte: SampleByte {
@@ -124,14 +124,8 @@ proof fn passing_frames(awaited: Header, run: Run, input: [u8]) {
   claim every later: [u8] {
     before.is_well_formed(input + later) == after.is_well_formed(rest + later)
   } by {
-    prove every more: Ending {
-      before.is_good(input + more.bytes) == after.is_good(rest + more.bytes)
-    } by {
-      frames_keep_form(before, after, run.frames.size, input, more.bytes)
-    }
-
     same_ending_will_do(before, input, after, rest, later)
-    same_ending_will_do(after, rest, before, input, later)
+    same_ending_will_do(after, rest, before, input, later)  // and the other way round
   }
 
   claim every later: [u8], channel: Channel, byte: SampleByte {
@@ -167,8 +161,6 @@ proof fn with_nothing_later(decoder: Decoder, piece: [u8], layout: Layout, rest:
   }
 
   claim decoder.would_take(piece) == layout.is_well_formed(rest)
-
-  prove decoder.would_take(piece + []) == layout.is_well_formed(rest + [])
 }
 
 proof fn bad_header_stays_bad(before: Layout, input: [u8]) {
@@ -179,13 +171,7 @@ proof fn bad_header_stays_bad(before: Layout, input: [u8]) {
 
   claim every later: [u8] { is_good or not before.is_well_formed(input + later) }
 
-  if not is_good {
-    prove every ending: Ending { not before.has_good_header(input + ending.bytes) } by {
-      prove if before.next(input) is some(next) { before.next(input + ending.bytes) == some(next) }
-    }
-
-    no_header_no_recording(before, input)
-  }
+  if not is_good { no_header_no_recording(before, input) }
 }
 
 proof fn no_header_no_recording(before: Layout, input: [u8]) {
