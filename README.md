@@ -77,14 +77,14 @@ A request that gets `ERR missing`, `exists`, `offset`, `checksum`, `format`, `pa
 
 The claims compare the server with the format above, which src/meaning.stet restates without using the server's code.
 
-- **A good piece is accepted, and no other is,** wherever it's cut. A good one has the right offset and checksum, is for an open recording, and leaves its bytes the beginning of some good recording. If only the last is wrong, it gets `ERR format`. A refused piece changes nothing.
+- **A good piece is accepted, and no other is,** wherever it's cut. A good one has the right offset and checksum, is for an open recording, and leaves a way to end that recording well. A piece that only fails that last test gets `ERR format`. A refused piece changes nothing.
 - **After each piece, the store has just the samples in the whole frames so far,** each once and with its value, channel and instant. Rearranging, finishing and changes to other recordings keep that true.
 - **The size and the checksum that an upload resumes from** are those of all the bytes accepted.
 - **A read gives just what was recorded.** Its samples are exact, and a gap has no instant at which the channel was on, whatever is uploaded later. Each step's parts go on from the last with no hole or overlap, starting at `from` and ending at `until`.
 - **A read stops at `to`, or at the first instant whose frame hasn't all arrived,** and no sooner.
 - **No write alters the samples or gaps that are stored for a complete instant.** A command that's added later has to prove that too.
 - **`FINISH` is accepted exactly when the size and checksum agree, and the bytes are the whole of a good recording.** So after any acknowledged piece, there's still a way to continue and finish. That way may be longer than any disk, if a header promises that many frames.
-- **The analysts' places never come to more than three quarters of the connections,** and one is refused only when they're all taken. That each analyst's connection holds just one, and gives it back, is only tested.
+- **The analysts' places never come to more than three quarters of the connections,** and one is refused only when they're all taken. That the number of connections is the server's real limit, and that each analyst's connection holds just one place and gives it back, is only tested.
 
 **Where the proofs stop:**
 - They're about the functions that a request calls, and not the bytes on the connection.

@@ -10,6 +10,7 @@ pub unique type Place { id: Int } cleanup AnalystPlaces.release(id)
 pub type Places { connections: Size, held: Set<Int> = Set(), next_id: Int = 0 }
   claim 4 * @held.size <= 3 * @connections
   claim every id in @held { id < @next_id }
+  claim every method { @connections == old @connections }
 
 pub fn Places.new(connections: Size) -> Places { Places { connections } }
 
