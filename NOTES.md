@@ -1,29 +1,35 @@
 # Notes
 
 ## Open questions
-- **Should a run that's too long ever to be sent be refused?** A header may promise frames up to instant 2^63 - 1, which is more than any disk holds. The format calls that good, so it's accepted (rule 8), but in practice the recording can only be continued and read, and never finished (rule 7).
-- **Will rigs and analysts ever share one public address?** Once three quarters of the connections are taken, an Internet address that holds half of them gets no more, whatever its token. So 48 analysts behind it would still shut out a rig behind it. Addresses on this machine or a private network have no such limit.
+None.
 
 ## Rules that must always hold
 1. I get back each sample with the value, the channel and the instant that it was recorded with, however my upload was cut into pieces.
 2. When a channel was off, I'm told of a gap and never given zeros. Real zeros aren't a gap, and nor is a period that hasn't been uploaded yet.
-3. Once a piece is acknowledged, no command takes it back, no crash or power failure loses it, and I can resume from the byte after it.
+3. Once a piece is acknowledged, no command but DELETE takes it back, no crash or power failure loses it, and I can resume from the byte after it.
 4. A piece that's damaged, repeated or out of order changes nothing.
-5. What I've read once reads the same later, while the upload goes on and after it.
+5. What I've read once reads the same later, while the upload goes on and after it, until the recording is deleted.
 6. The server keeps within its memory budget, however long and however many the recordings are.
 7. Whenever a piece of mine is acknowledged, there's still a way to continue that recording and finish it.
 8. A good recording is accepted however it's cut.
 9. Analysts never hold more than their share of the connections, and a place that's given up is never lost.
+10. Deleting a recording never changes any other, including a later one of the same name.
+11. A recording is whole or gone. Once I'm told that it's deleted, none of it comes back.
+12. Every part of a read is true of the recording that the read began on. Deleted samples are never reported as a gap.
+13. I never delete more than I've archived: DELETE needs the size and the checksum of all that the server has received.
 
 ## Other rules
 - The format in README.md is the only one, so an uploader converts whatever its rig writes.
-- Every token can read every recording. Any uploader can add to any that's open, or finish it for good.
-- No recording can be deleted.
+- Every token can read every recording. Any uploader can add to any that's open, or finish it for good, and can delete any.
+- A header may promise more frames than any disk holds. Such a recording can be continued, read and deleted, but in practice never finished.
+- A piece or a read is tied to its recording when the server reads its line. If that recording is then deleted, it gets `ERR missing`, even if the name has been taken again.
+- A deleted recording counts as `clearing` until its disk space has been given back.
+- The name of a deleted recording stays on disk, with the number of times that it has been deleted. No request shows it.
 - An instant is served only once its whole frame has arrived. The bytes of a cut frame are saved, and wait for the rest.
 - A recording that stops in the middle of a run stays open, and its complete instants can still be read.
 - A piece with several faults gets the first of `missing`, `finished`, `offset`, `checksum` and `format`.
 - A recording that an earlier version left stuck in a wrong header stays open, and its complete instants can be read. Any next piece gets `ERR format`, even an empty one, and FINISH gets `ERR partial`.
-- A repeated piece gets `ERR offset` and a repeated CREATE gets `ERR exists`, but a repeated FINISH gets `OK`.
+- A repeated piece gets `ERR offset`, a repeated CREATE `ERR exists` and a repeated DELETE `ERR missing`, but a repeated FINISH gets `OK`.
 - A gap comes as one part. Unbroken samples may come as several, which can be split differently from one read to the next.
 - A channel that was never on reads as one gap.
 - A token that's in both ANALYSTS and UPLOADERS can only read, and counts as an analyst's.

@@ -12,6 +12,8 @@ A TCP server that takes recordings ordered by time and serves them ordered by ch
 
 Uploaders may use all of the connections. Analysts together may hold three quarters of them, rounded down: 48 of 64, or 56 of the 75 that 300 MiB allows. An analyst's `AUTH` beyond that gets `ERR busy`.
 
+Once three quarters of the connections are taken, an Internet address that holds half of them gets no more, whatever its token. So 48 analysts behind one public address would shut out a rig behind the same one. Addresses on this machine or a private network have no such limit.
+
 Once it's listening, run this with `PYTHONPATH=client python3`:
 
 ```python
