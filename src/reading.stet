@@ -4,7 +4,7 @@ part proofs/reading
 import ./blocks { Stretch }
 import ./meaning { SampleByte }
 import ./state { Excerpt, State }
-import ./units { Channel, Instant, Name }
+import ./units { Channel, Id, Instant }
 
 pub type Part = samples(Stretch) | gap(start: Instant, end: Instant)
 
@@ -18,7 +18,7 @@ fn Part.end(self) -> Instant {
 // What's left of a read. It covers only complete instants, whose samples never change, so each step
 // can use the latest State and a slow client doesn't hold on to an old one.
 pub type Cursor {
-  name: Name,
+  id: Id,
   channel: Channel,
   sent_until: Instant,
   from: Instant,
@@ -26,11 +26,11 @@ pub type Cursor {
 }
 
 // Stops short of any instants that haven't arrived, so that they aren't taken for a gap.
-pub fn begin(state: State, name: Name, channel: Channel, from: Instant, to: Instant) -> Cursor {
+pub fn begin(state: State, id: Id, channel: Channel, from: Instant, to: Instant) -> Cursor {
   require from <= to
-  claim succeeds == (state.progress(name) is not none)
+  claim succeeds == (state.progress(id) is not none)
   claim if succeeds {
-    result.name == name
+    result.id == id
       and result.channel == channel
       and result.sent_until == from
       and result.to <= to
@@ -41,36 +41,36 @@ pub fn begin(state: State, name: Name, channel: Channel, from: Instant, to: Inst
   // It goes as far as the frames in the bytes received so far, and no further.
   claim every received: [u8] {
     if succeeds
-        and state.holds_start_of(name, received)
-        and state.progress(name) is some(recording)
+        and state.holds_start_of(id, received)
+        and state.progress(id) is some(recording)
         and recording.received == received.size {
       result.to
         == max(from, min(to, meaning.beginning(recording.decoder.width).complete_until(received)))
     }
   }
 
-  complete_until = state.recording(name).decoder.complete_until()
-  Cursor { name, channel, sent_until: from, from, to: complete_until.clamp(from, to) }
+  complete_until = state.recording(id).decoder.complete_until()
+  Cursor { id, channel, sent_until: from, from, to: complete_until.clamp(from, to) }
 }
 
 pub fn Cursor.is_done(self) -> Bool { @from >= @to }
 
 pub fn Cursor.next_excerpt(self, state: State) -> Excerpt {
   claim every whole: [u8] {
-    if state.holds_start_of(@name, whole)
+    if state.holds_start_of(@id, whole)
         and state.finds_batches()
         and not @is_done()
         and @has_arrived(state) {
-      state.progress(@name) is some(recording) and @is_next(result, recording.decoder.width, whole)
+      state.progress(@id) is some(recording) and @is_next(result, recording.decoder.width, whole)
     }
   }
 
-  state.excerpt_after(@name, @channel, @from) else Excerpt { stretches: [], end: @to }
+  state.excerpt_after(@id, @channel, @from) else Excerpt { stretches: [], end: @to }
 }
 
 // Returns the parts to send. A gap is held back until its end is known, so that it's sent whole.
 pub fn Cursor.move_past(edit self, excerpt: Excerpt) -> List<Part> {
-  claim @name == old @name and @channel == old @channel and @to == old @to
+  claim @id == old @id and @channel == old @channel and @to == old @to
 
   // Each part is true of the whole recording, and they go on from the last with no hole or overlap.
   claim every width: Int, whole: [u8] {
@@ -161,7 +161,7 @@ spec fn Part.is_true(self, width: Int, whole: [u8], channel: Channel) -> Bool {
 }
 
 spec fn Cursor.has_arrived(self, state: State) -> Bool {
-  state.progress(@name) is some(recording) and @to <= recording.decoder.complete_until()
+  state.progress(@id) is some(recording) and @to <= recording.decoder.complete_until()
 }
 
 // All that it's holding back is a gap, and by the end it has sent that too.

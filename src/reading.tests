@@ -7,10 +7,12 @@ import ./recording { Piece }
 import ./rejection { Rejection }
 import ./units { Width }
 
+const dish = Id.for_name("dish", 0)
+
 // Reads every channel, and expects just the rig's samples and gaps, up to `complete_until`.
 fn expect_reads(state: State, rig: Rig, from: Instant, to: Instant, complete_until: Instant) {
   for channel in model.drawn_channels {
-    var cursor = begin(state, "dish", Channel(channel), from, to)
+    var cursor = begin(state, dish, Channel(channel), from, to)
     var found = List<List<u8>?>(), was_gap = false
     while not cursor.is_done() {
       for part in cursor.move_past(cursor.next_excerpt(state)) {
@@ -43,10 +45,10 @@ fn change(edit state: State, apply: fn(edit State) fails Rejection) {
   expect tx.broken_rule is none
 }
 
-fn upload(edit state: State, name: Name, bytes: [u8], limits: Limits) {
-  offset = state.recording(name).received
+fn upload(edit state: State, id: Id, bytes: [u8], limits: Limits) {
+  offset = state.recording(id).received
   piece = Piece { offset, checksum: crc.crc32(0, bytes), bytes }
-  change(edit state, draft => _ = draft.add_piece(name, piece, limits))
+  change(edit state, draft => _ = draft.add_piece(id, piece, limits))
 }
 
 test "after each piece, every channel reads as it was recorded" (
@@ -66,23 +68,24 @@ test "after each piece, every channel reads as it was recorded" (
   // These sort on either side of it, and none of their samples may turn up in it.
   for name in ["dis", "dish2"] {
     state.create(name, 1)
-    upload(edit state, name, model.header_bytes(0, 2, model.drawn_channels) + [9; 8], limits)
+    id = state.id_of(name)
+    upload(edit state, id, model.header_bytes(0, 2, model.drawn_channels) + [9; 8], limits)
   }
 
   for piece in model.cut(rig.stream(), sizes) {
-    upload(edit state, "dish", piece, limits)
-    complete_until = state.recording("dish").decoder.complete_until()
+    upload(edit state, dish, piece, limits)
+    complete_until = state.recording(dish).decoder.complete_until()
     expect_reads(state, rig, 0, Int.max_value(), complete_until)
     expect_reads(state, rig, from, from + length, complete_until)
   }
 
   expect_reads(state, rig, 0, Int.max_value(), rig.length())
-  while state.is_behind("dish") {
-    change(edit state, draft => draft.catch_up("dish", Limits { new_blocks: 1 }))
+  while state.is_behind(dish) {
+    change(edit state, draft => draft.catch_up(dish, Limits { new_blocks: 1 }))
     expect_reads(state, rig, 0, Int.max_value(), rig.length())
   }
 
   whole = rig.stream()
-  change(edit state, draft => draft.finish("dish", whole.size, crc.crc32(0, whole)))
+  change(edit state, draft => draft.finish(dish, whole.size, crc.crc32(0, whole)))
   expect_reads(state, rig, 0, Int.max_value(), rig.length())
 }

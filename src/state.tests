@@ -1,20 +1,22 @@
 import crc
 import ./model { Period, Pick, Rig }
 
+const dish = Id.for_name("dish", 0)
+
 fn state_with(rig: Rig, piece_size: Int) -> State {
   var state = State.new(), offset: Size = 0
   state.create("dish", rig.width)
   stream = rig.stream()
   for bytes in stream.chunks(piece_size) {
-    offset = state.add_piece("dish", Piece { offset, checksum: crc.crc32(0, bytes), bytes })
+    offset = state.add_piece(dish, Piece { offset, checksum: crc.crc32(0, bytes), bytes })
   }
 
   state
 }
 
 fn finish_dish(edit state: State) {
-  recording = state.recording("dish")
-  state.finish("dish", recording.received, recording.checksum)
+  recording = state.recording(dish)
+  state.finish(dish, recording.received, recording.checksum)
 }
 
 fn steady_rig(channel_count: Int, length: Int) -> Rig {
@@ -60,15 +62,29 @@ test "recordings are listed 100 at a time" {
   expect state.names_after("199") == ["200"]
 }
 
+test "names are listed in order, whatever their generations" (generations: [Generation; 6]) {
+  names: List<Name> = ["-", "dis", "dish", "dish-", "dish-1", "dish1"]
+  var state = State.new()
+  for i, name in names {
+    state.generations.put(name, generations[i])
+    state.create(name, 2)
+  }
+
+  expect state.names_after(none) == names
+  for i, name in names { expect state.names_after(name) == names[i + 1..] }
+}
+
 // The proofs about reading suppose this (`State.finds_batches`).
 test "the next batch is the recording's first that ends after the instant" (
   picks: List<(Pick, Pick, Pick)>,
 ) {
-  names: List<Name> = ["dis", "dish", "dish-", "dish2"]
-  ends: List<Instant> = [1, 255, 256, Int.max_value()]
-  keys = picks.map(
-    ((name, end, channel)) => (names[name], ends[end], Channel(model.drawn_channels[channel]))
+  ids = each(
+    [Id("dis"), dish, Id("dish-"), Id("dish2")],
+    [dish, Id.for_name("dish", 1), Id.for_name("dish", 10), Id("dish-")],
   )
+  ends: List<Instant> = [1, 255, 256, Int.max_value()]
+  keys =
+    picks.map(((id, end, channel)) => (ids[id], ends[end], Channel(model.drawn_channels[channel])))
   var finished = state_with(steady_rig(1, 1), 100)
   finish_dish(edit finished)
   any_block = finished.blocks.all().values()[0]
@@ -76,10 +92,10 @@ test "the next batch is the recording's first that ends after the instant" (
   var state = State.new()
   for key in keys { state.blocks.put(key, any_block) }
 
-  for name in names {
+  for id in ids {
     for instant in ends + ends.map(end => Instant(end - 1)) {
-      later_ends = keys.filter(key => key.0 == name and key.1 > instant).map(key => key.1)
-      expect state.batch_end_after(name, instant) == later_ends.min()
+      later_ends = keys.filter(key => key.0 == id and key.1 > instant).map(key => key.1)
+      expect state.batch_end_after(id, instant) == later_ends.min()
     }
   }
 }
@@ -98,7 +114,7 @@ fn is_allowed(make_edit: fn(edit State) fails Rejection) -> Bool {
 test "samples may move from chunks to blocks, but can't be dropped or doubled" {
   expect is_allowed(state => finish_dish(edit state))
   expect not is_allowed(state => state.chunks.remove(state.chunks.all().keys()[0]))
-  expect not is_allowed(state => state.blocks.put(("dish", 9, 9), state.blocks.all().values()[0]))
+  expect not is_allowed(state => state.blocks.put((dish, 9, 9), state.blocks.all().values()[0]))
 }
 
 test "a block can't be changed, even for one of the same size" {
@@ -108,13 +124,13 @@ test "a block can't be changed, even for one of the same size" {
 }
 
 test "a chunk can't be swapped for another of the same size, or moved" {
-  (name, shift) = each(("dish", 0), ("dish", 1), ("dish", -1), ("well", 0))
+  (id, shift) = each((dish, 0), (dish, 1), (dish, -1), (Id("well"), 0))
   expect not is_allowed(state => {
     var chunk = state.chunks.all().values()[0]
-    state.chunks.remove(("dish", chunk.end))
+    state.chunks.remove((dish, chunk.end))
     chunk.runs[0].frames[0] ^= 1
     chunk.end += shift
-    state.chunks.put((name, chunk.end), chunk)
+    state.chunks.put((id, chunk.end), chunk)
   })
 }
 
@@ -122,9 +138,9 @@ test "acknowledged bytes can't be taken back, even if they hold no samples" {
   before = state_with(steady_rig(0, 5), 100)
   var after = copy before, tx = saved_state.fake_tx("", Moment.epoch())
   if each(true, false) {
-    after.recordings.remove("dish")
+    after.recordings.remove(dish)
   } else {
-    after.recordings.put("dish", Recording(8))
+    after.recordings.put(dish, Recording(8))
   }
 
   saved_state.run_rules(before, after, edit tx)

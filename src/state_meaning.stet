@@ -4,121 +4,123 @@ part of state
 // The claims about reading suppose this, and state.tests checks it. The prover doesn't know which
 // rows `after` keeps when a key has three parts.
 pub spec fn State.finds_batches(self) -> Bool {
-  every State.batch_end_after(_, name, instant) returned found {
-    @is_next_batch(name, instant, found)
-  }
+  every State.batch_end_after(_, id, instant) returned found { @is_next_batch(id, instant, found) }
 }
 
-spec fn State.is_next_batch(self, name: Name, instant: Instant, found: Instant?) -> Bool {
+spec fn State.is_next_batch(self, id: Id, instant: Instant, found: Instant?) -> Bool {
   is_a_later_batch = if found is some(end) {
-    instant < end and any channel: Channel { @blocks.row((name, end, channel)) is not none }
+    instant < end and any channel: Channel { @blocks.row((id, end, channel)) is not none }
   } else {
     true
   }
 
   is_a_later_batch and every later: Instant, channel: Channel {
-    if instant < later and @blocks.row((name, later, channel)) is not none {
+    if instant < later and @blocks.row((id, later, channel)) is not none {
       found is some(end) and end <= later
     }
   }
 }
 
-pub spec fn State.progress(self, name: Name) -> Recording? { @recordings.row(name) }
+spec fn State.generation(self, name: Text) -> Generation { @generations.row(name) else 0 }
+
+pub spec fn State.current_id(self, name: Name) -> Id { Id.for_name(name, @generation(name)) }
+
+pub spec fn State.progress(self, id: Id) -> Recording? { @recordings.row(id) }
 
 // The recording is as it should be after its first `received` bytes, if `whole` is all that it will
 // ever be sent: the samples in `whole` are just those that are stored, and those still to be
 // decoded.
-pub spec fn State.holds_start_of(self, name: Name, whole: [u8]) -> Bool {
-  recording = @progress(name) else return false
-  @is_valid(name)
+pub spec fn State.holds_start_of(self, id: Id, whole: [u8]) -> Bool {
+  recording = @progress(id) else return false
+  @is_valid(id)
     and recording.is_partway_through(whole)
     and every channel: Channel, byte: SampleByte {
       meaning.beginning(recording.decoder.width).stream_has(whole, channel, byte)
-        == (@has(name, channel, byte)
+        == (@has(id, channel, byte)
           or recording.decoder.would_find(whole[recording.received..], channel, byte))
     }
 }
 
-pub spec fn State.is_valid(self, name: Name) -> Bool {
-  decoder = @progress(name)?.decoder else return @has_no_samples(name)
-  decoder.is_valid() and @is_in_order(name, decoder.width, decoder.complete_until())
+pub spec fn State.is_valid(self, id: Id) -> Bool {
+  decoder = @progress(id)?.decoder else return @has_no_samples(id)
+  decoder.is_valid() and @is_in_order(id, decoder.width, decoder.complete_until())
 }
 
 // The recording is still valid, and has the same samples and gaps wherever it was complete.
-pub spec fn State.extends(self, name: Name, before: State) -> Bool {
-  was_complete_until = before.progress(name)?.decoder.complete_until() else 0
-  if before.is_valid(name) {
-    @is_valid(name)
-      and was_complete_until <= (@progress(name)?.decoder.complete_until() else 0)
+pub spec fn State.extends(self, id: Id, before: State) -> Bool {
+  was_complete_until = before.progress(id)?.decoder.complete_until() else 0
+  if before.is_valid(id) {
+    @is_valid(id)
+      and was_complete_until <= (@progress(id)?.decoder.complete_until() else 0)
       and every channel: Channel, byte: SampleByte {
         if byte.instant < was_complete_until {
-          @has(name, channel, byte) == before.has(name, channel, byte)
+          @has(id, channel, byte) == before.has(id, channel, byte)
         }
       }
   }
 }
 
 // So the claims about one recording still hold after a change to another.
-pub proof fn same_rows_mean_the_same(after: State, name: Name, before: State) {
-  about after.has_same_rows(name, before)
-  claim if after.has_same_rows(name, before) {
-    after.extends(name, before) and every whole: [u8] {
-      if before.holds_start_of(name, whole) { after.holds_start_of(name, whole) }
+pub proof fn same_rows_mean_the_same(after: State, id: Id, before: State) {
+  about after.has_same_rows(id, before)
+  claim if after.has_same_rows(id, before) {
+    after.extends(id, before) and every whole: [u8] {
+      if before.holds_start_of(id, whole) { after.holds_start_of(id, whole) }
     }
   }
 }
 
-spec fn State.has_no_samples(self, name: Name) -> Bool {
+spec fn State.has_no_samples(self, id: Id) -> Bool {
   every end: Instant {
-    @chunks.row((name, end)) is none
-      and every channel: Channel { @blocks.row((name, end, channel)) is none }
+    @chunks.row((id, end)) is none
+      and every channel: Channel { @blocks.row((id, end, channel)) is none }
   }
 }
 
-pub spec fn State.has(self, name: Name, channel: Channel, byte: SampleByte) -> Bool {
-  @chunks_have(name, channel, byte) or @blocks_have(name, channel, byte)
+pub spec fn State.has(self, id: Id, channel: Channel, byte: SampleByte) -> Bool {
+  @chunks_have(id, channel, byte) or @blocks_have(id, channel, byte)
 }
 
-spec fn State.chunks_have(self, name: Name, channel: Channel, byte: SampleByte) -> Bool {
+spec fn State.chunks_have(self, id: Id, channel: Channel, byte: SampleByte) -> Bool {
   any end: Instant {
-    @chunks.row((name, end)) is some(chunk) and chunk.has(channel, byte)
+    @chunks.row((id, end)) is some(chunk) and chunk.has(channel, byte)
   }
 }
 
-spec fn State.blocks_have(self, name: Name, channel: Channel, byte: SampleByte) -> Bool {
+spec fn State.blocks_have(self, id: Id, channel: Channel, byte: SampleByte) -> Bool {
   any end: Instant {
-    @blocks.row((name, end, channel)) is some(block) and block.has(byte)
+    @blocks.row((id, end, channel)) is some(block) and block.has(byte)
   }
 }
 
 // First come the batches and then the chunks, each within its own period, and none after `until`.
-spec fn State.is_in_order(self, name: Name, width: Width, until: Instant) -> Bool {
-  @blocks_fit(name, width, until)
-    and @chunks_fit(name, width, 0, until)
+spec fn State.is_in_order(self, id: Id, width: Width, until: Instant) -> Bool {
+  @blocks_fit(id, width, until)
+    and @chunks_fit(id, width, 0, until)
     and every end: Instant, channel: Channel {
-      if @blocks.row((name, end, channel)) is not none { @chunks_fit(name, width, end, until) }
+      if @blocks.row((id, end, channel)) is not none { @chunks_fit(id, width, end, until) }
     }
 }
 
-spec fn State.chunks_fit(self, name: Name, width: Width, from: Instant, until: Instant) -> Bool {
+spec fn State.chunks_fit(self, id: Id, width: Width, from: Instant, until: Instant) -> Bool {
   every end: Instant {
-    if @chunks.row((name, end)) is some(chunk) {
+    if @chunks.row((id, end)) is some(chunk) {
       chunk.is_valid(width)
         and from <= chunk.start()
         and chunk.end == end
         and end <= until
         and every earlier: Instant {
-          if earlier < end and @chunks.row((name, earlier)) is not none { earlier <= chunk.start() }
+          if earlier < end and @chunks.row((id, earlier)) is not none { earlier <= chunk.start() }
         }
     }
   }
 }
 
-spec fn State.blocks_fit(self, name: Name, width: Width, until: Instant) -> Bool {
+spec fn State.blocks_fit(self, id: Id, width: Width, until: Instant) -> Bool {
   every end: Instant, channel: Channel {
-    if @blocks.row((name, end, channel)) is some(block) {
+    if @blocks.row((id, end, channel)) is some(block) {
       block.fits(width, 0, end) and end <= until and every earlier: Instant, other: Channel {
-        if earlier < end and @blocks.row((name, earlier, other)) is not none {
+        if earlier < end and @blocks.row((id, earlier, other)) is not none {
           block.fits(width, earlier, end)
         }
       }
@@ -127,16 +129,16 @@ spec fn State.blocks_fit(self, name: Name, width: Width, until: Instant) -> Bool
 }
 
 // Every other recording has just the rows that it had.
-pub spec fn State.differs_only_in(self, name: Name, before: State) -> Bool {
-  every other: Name { other == name or @has_same_rows(other, before) }
+pub spec fn State.differs_only_in(self, id: Id, before: State) -> Bool {
+  every other: Id { other == id or @has_same_rows(other, before) }
 }
 
-spec fn State.has_same_rows(self, name: Name, before: State) -> Bool {
-  identical(@recordings.row(name), before.recordings.row(name))
+spec fn State.has_same_rows(self, id: Id, before: State) -> Bool {
+  identical(@recordings.row(id), before.recordings.row(id))
     and every end: Instant {
-      identical(@chunks.row((name, end)), before.chunks.row((name, end)))
+      identical(@chunks.row((id, end)), before.chunks.row((id, end)))
     }
     and every end: Instant, channel: Channel {
-      identical(@blocks.row((name, end, channel)), before.blocks.row((name, end, channel)))
+      identical(@blocks.row((id, end, channel)), before.blocks.row((id, end, channel)))
     }
 }

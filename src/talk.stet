@@ -14,7 +14,7 @@ import ./reading { Cursor }
 import ./recording { Piece, Recording }
 import ./rejection { Rejection }
 import ./state { State, database }
-import ./units { Name }
+import ./units { Id, Name }
 
 const max_line_size = 1_024
 
@@ -79,16 +79,19 @@ fn respond(edit connection: listener.Connection, request: Request) {
       connection.send("OK\n")
     }
     :piece(name, offset, size, checksum) => {
+      // The name may have passed to another by the time that the bytes are here.
+      id = saved_id(name)
       received = with_room_for(size, () => {
         bytes = tasks.limit_waits(max_transfer_time, () => connection.read_exact(size))
         piece = Piece { offset, checksum, bytes }
-        save_once_caught_up(name, state => state.add_piece(name, piece))
+        save_once_caught_up(id, state => state.add_piece(id, piece))
       })
 
       connection.send("OK {received}\n")
     }
     :finish(name, size, checksum) => {
-      save_once_caught_up(name, state => state.finish(name, size, checksum))
+      id = saved_id(name)
+      save_once_caught_up(id, state => state.finish(id, size, checksum))
       connection.send("OK\n")
     }
     :status(name) => connection.send(protocol.status_line(saved_recording(name)))
@@ -101,8 +104,10 @@ fn respond(edit connection: listener.Connection, request: Request) {
       connection.send(protocol.list_line(channels))
     }
     :read(name, channel, from, to) => {
-      cursor =
-        store.read_state(database.state(), state => reading.begin(state, name, channel, from, to))
+      cursor = store.read_state(database.state(), state => {
+        reading.begin(state, state.id_of(name), channel, from, to)
+      })
+
       send_channel(edit connection, cursor)
     }
   }
@@ -125,14 +130,11 @@ fn save<T: Copy + Owned>(apply: fn(edit State) -> T fails Rejection) -> T {
 }
 
 // First rearranges any batches that the recording's last piece left, so that they can't pile up.
-fn save_once_caught_up<T: Copy + Owned>(
-  name: Name,
-  apply: fn(edit State) -> T fails Rejection,
-) -> T {
+fn save_once_caught_up<T: Copy + Owned>(id: Id, apply: fn(edit State) -> T fails Rejection) -> T {
   loop {
     outcome = save(state => {
-      if not state.is_behind(name) { return some(apply(edit state)) }
-      state.catch_up(name)
+      if not state.is_behind(id) { return some(apply(edit state)) }
+      state.catch_up(id)
       none
     })
 
@@ -140,8 +142,12 @@ fn save_once_caught_up<T: Copy + Owned>(
   }
 }
 
+fn saved_id(name: Name) -> Id {
+  store.read_state(database.state(), state => state.id_of(name))
+}
+
 fn saved_recording(name: Name) -> Recording {
-  store.read_state(database.state(), state => state.recording(name))
+  store.read_state(database.state(), state => state.recording(state.id_of(name)))
 }
 
 fn send_channel(edit connection: listener.Connection, take cursor: Cursor) {

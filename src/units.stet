@@ -17,3 +17,20 @@ fn is_name(text: Str) -> Bool {
   1 <= text.size <= 200
     and text.bytes.all(c => c is 'a'..='z' | 'A'..='Z' | '0'..='9' | '-' | '_' | '.')
 }
+
+// The number of recordings that had the same name before this one.
+pub type Generation = Int where 0 <= it
+
+// What a recording is stored under. A name may pass to another recording, but an id never does.
+// The first generation's id is just the name, so the rows that earlier versions saved needn't move.
+// A space sorts before anything that's in a name, so ids are in the order of their names.
+pub type Id = distinct Text
+
+pub fn Id.for_name(name: Name, generation: Generation) -> Id {
+  Id(if generation == 0 { name } else { "{name} {generation}" })
+}
+
+// This sorts after all of the name's ids, and before those of any later name.
+pub fn Id.just_after(name: Name) -> Id { Id("{name}!") }
+
+pub fn Id.name(self) -> Text { Text(self).cut(' ').0 }
