@@ -60,6 +60,7 @@ A request is one line of words. Numbers are decimal, and `crc` is zlib's CRC-32.
 | `CREATE name width` | `OK` |
 | `PIECE name offset size crc`, then `size` bytes (up to 1 MiB) | `OK received`, once it's on disk. `offset` has to be the number of bytes received so far. |
 | `FINISH name size crc`, of the whole recording | `OK`. It then takes no more pieces. |
+| `DELETE name size crc`, as `STATUS` would give them | `OK`, once that's on disk. The name is then free. |
 | `STATUS name` | `OK width received crc instants open`, or `finished` in place of `open`. The `crc` is of all the bytes received, and `instants` counts the complete ones. |
 | `LIST [after]` | `OK`, and the next 100 names |
 | `CHANNELS name` | `OK`, and the channels that have any samples |

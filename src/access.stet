@@ -37,6 +37,6 @@ fn Tokens.listed_role(self, token: Str) -> Role? {
 pub fn Role.allows(self, request: Request) -> Bool {
   match request {
     :auth(..) | :status(..) | :list(..) | :channels(..) | :read(..) => self is not :stranger
-    :create(..) | :piece(..) | :finish(..) => self is :uploader
+    :create(..) | :piece(..) | :finish(..) | :delete(..) => self is :uploader
   }
 }

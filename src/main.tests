@@ -443,7 +443,7 @@ test "a stranger can do nothing, and an analyst can only read, even one who's an
     token = each(analyst_token, token_in_both)
     expect send("rig", "CREATE dish 2") == "OK"
     reads: List<Text> = ["LIST", "STATUS dish", "CHANNELS dish", "READ dish 0 0 1"]
-    writes: List<Text> = ["CREATE well 2", "PIECE dish 0 0 0", "FINISH dish 0 0"]
+    writes: List<Text> = ["CREATE well 2", "PIECE dish 0 0 0", "FINISH dish 0 0", "DELETE dish 0 0"]
     for line in reads + writes + ["AUTH guess"] {
       refusal = write_bytes("stranger: {line}", "{line}\n", 1s)
       expect refusal.bytes() == "ERR denied\n" and refusal.is_closed()
@@ -468,6 +468,8 @@ test "a bad line closes the connection, and the lines after it aren't run" {
       "READ dish 1 5 4",
       "READ dish 1 0 9223372036854775808",
       "PIECE dish 0 1 4294967296",
+      "DELETE dish 0",
+      "DELETE dish 0 4294967296",
       "x".repeat(2_000),
     ] {
       reply = exchange("client-{i}", uploader_token, "{line}\nCREATE dish 2\n")
@@ -487,6 +489,108 @@ test "a shutdown doesn't wait for an idle client" {
     expect since.exit_codes() == [0]
     elapsed_ms = checkpoint().at - since.at
     expect elapsed_ms < 1000
+  })
+}
+
+// ## Deleting
+
+// README.md's recording.
+fn example() -> List<u8> {
+  concat([
+    model.header_bytes(0, 2, [1, 2]) + [10, 0, 20, 0, 11, 0, 21, 0],
+    model.header_bytes(2, 4, [2]) + [22, 0, 23, 0],
+    model.header_bytes(4, 5, [1, 2]) + [14, 0, 24, 0],
+  ])
+}
+
+fn upload_example(name: Str) {
+  expect send("rig", "CREATE {name} 2") == "OK"
+  expect send_bytes("rig", piece_request(name, 0, example())) == "OK 80"
+  expect send("rig", "FINISH {name} 80 923807213") == "OK"
+}
+
+fn data_part(start: Int, end: Int, bytes: [u8]) -> Text {
+  "DATA {start} {end} {bytes.size} {crc.crc32(0, bytes)}\n{bytes.utf8_lossy()}"
+}
+
+fn expect_example(connection: Str, name: Str) {
+  expect send(connection, "STATUS {name}") == "OK 2 80 923807213 5 finished"
+  expect send(connection, "READ {name} 1 0 5")
+    == "{data_part(0, 2, [10, 0, 11, 0])}GAP 2 4\n{data_part(4, 5, [14, 0])}OK 5"
+  expect send(connection, "READ {name} 2 0 5")
+    == "{data_part(0, 5, [20, 0, 21, 0, 22, 0, 23, 0, 24, 0])}OK 5"
+}
+
+test "a deletion that's refused changes nothing" {
+  with_server(() => {
+    for name in ["dish-1", "dish-10"] { upload_example(name) }
+    expect send("rig", "DELETE dish-2 80 923807213") == "ERR missing"
+    expect send("rig", "DELETE dish-1 79 0") == "ERR offset"
+    expect send("rig", "DELETE dish-1 80 0") == "ERR checksum"
+    expect send("careless", "DELETE dish-1") == "ERR syntax"
+    expect exchange("ann", analyst_token, "DELETE dish-1 80 923807213\n").bytes() == "ERR denied\n"
+    for name in ["dish-1", "dish-10"] { expect_example("rig", name) }
+  })
+}
+
+test "a deleted recording stays gone, and the next of its name has nothing of it" {
+  with_server(() => {
+    for name in ["dish-1", "dish-10"] { upload_example(name) }
+    expect send("rig", "DELETE dish-1 80 923807213") == "OK"
+    if each(true, false) { scenarios.kill() } else { power_loss() }
+    start([])
+    for line in [
+      "DELETE dish-1 80 923807213",
+      "STATUS dish-1",
+      "CHANNELS dish-1",
+      "READ dish-1 1 0 5",
+      "PIECE dish-1 80 0 0",
+      "FINISH dish-1 80 923807213",
+    ] {
+      expect send("after", line) == "ERR missing"
+    }
+
+    expect send("after", "LIST") == "OK dish-10"
+    expect_example("after", "dish-10")
+
+    expect send("after", "CREATE dish-1 1") == "OK"
+    expect send("after", "STATUS dish-1") == "OK 1 0 0 0 open"
+    expect send("after", "CHANNELS dish-1") == "OK"
+    run = concat([model.header_bytes(0, 3, [2]), "xyz"])
+    expect send_bytes("after", piece_request("dish-1", 0, run)) == "OK 23"
+    expect send("after", "READ dish-1 1 0 5") == "GAP 0 3\nOK 3"
+    expect send("after", "READ dish-1 2 0 5") == "{data_part(0, 3, "xyz")}OK 3"
+    expect send("after", "LIST") == "OK dish-1 dish-10"
+  })
+}
+
+test "a recording that has grown since I archived it isn't deleted" {
+  with_server(() => {
+    expect send("rig", "CREATE cut 2") == "OK"
+    expect send_bytes("rig", piece_request("cut", 0, example()[..27])) == "OK 27"
+    expect send_bytes("rig", piece_request("cut", 27, example()[27..28])) == "OK 28"
+    expect send("owner", "DELETE cut 27 1879777900") == "ERR offset"
+    expect send("owner", "DELETE cut 28 2524367324") == "OK"
+  })
+}
+
+test "of two deletions and a piece that race, just one succeeds" {
+  with_server(() => {
+    expect send("rig", "CREATE dish 2") == "OK"
+    (first, second, piece) = simulate(only: [], () => {
+      tasks.all(
+        () => send("a", "DELETE dish 0 0"),
+        () => send("b", "DELETE dish 0 0"),
+        () => send_piece("c", 0, 39),
+      )
+    })
+
+    expect [first, second, piece].sorted()
+      == if piece == "OK 39" {
+        ["ERR offset", "ERR offset", "OK 39"]
+      } else {
+        ["ERR missing", "ERR missing", "OK"]
+      }
   })
 }
 

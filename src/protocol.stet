@@ -13,6 +13,7 @@ pub type Request =
   | create(name: Name, width: Width)
   | piece(name: Name, offset: Size, size: PieceSize, checksum: u32)
   | finish(name: Name, size: Size, checksum: u32)
+  | delete(name: Name, size: Size, checksum: u32)
   | status(name: Name)
   | list(after: Name?)
   | channels(name: Name)
@@ -30,6 +31,8 @@ pub fn parse(line: [u8]) -> Request? {
     )
     ["FINISH", name, size, checksum] =>
       :finish(try Name.of(name), try Size.of(try number(size)), try u32.of(try number(checksum)))
+    ["DELETE", name, size, checksum] =>
+      :delete(try Name.of(name), try Size.of(try number(size)), try u32.of(try number(checksum)))
     ["STATUS", name] => :status(try Name.of(name))
     ["LIST"] => :list(none)
     ["LIST", after] => :list(some(try Name.of(after)))

@@ -147,10 +147,15 @@ pub fn Recording.finish(edit self, size: Size, checksum: u32) {
   claim succeeds == (size == @received and checksum == @checksum and @decoder.is_between_runs())
   claim @is_finished == (succeeds or old @is_finished)
 
-  if size != @received { fail Rejection.offset }
-  if checksum != @checksum { fail Rejection.checksum }
+  @check_same_bytes(size, checksum)
   if not @decoder.is_between_runs() { fail Rejection.partial }
   @is_finished = true
+}
+
+// Fails unless these are the size and the CRC-32 of all the bytes received.
+pub fn Recording.check_same_bytes(self, size: Size, checksum: u32) {
+  if size != @received { fail Rejection.offset }
+  if checksum != @checksum { fail Rejection.checksum }
 }
 
 // Returns whether nothing that the earlier version had acknowledged has been taken back.

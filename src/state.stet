@@ -1,6 +1,6 @@
 // The stored data, and the rules that every change to it has to follow. Every table is on disk, so
 // that memory doesn't grow with the data.
-part state_meaning
+part state_deleting, state_meaning
 
 import server/saved_state
 import server/store
@@ -26,6 +26,9 @@ pub type State {
 
   // A name that isn't here is in its first generation.
   generations: store.Table<Text, Generation, store.OnDisk> = store.Table(),
+
+  // The deleted recordings that aren't yet cleared away.
+  deletions: store.Table<Id, Deletion, store.OnDisk> = store.Table(),
 }
 
 pub State is store.Tables
@@ -40,12 +43,13 @@ pub fn State.new() -> State {
 
 pub State is saved_state.Stored {
   fn rules(before: State, after: State, edit tx: saved_state.Tx) {
-    progress_is_kept = after.recordings.all_changes(before.recordings, (_, old_row, new_row) => {
+    progress_is_kept = after.recordings.all_changes(before.recordings, (id, old_row, new_row) => {
       earlier = old_row else return true
-      new_row is some(later) and later.continues(earlier)
+      later = new_row else return after.has_deletion_of(id, earlier)
+      later.continues(earlier)
     })
 
-    tx.guard_rule("a recording's progress is never taken back", progress_is_kept)
+    tx.guard_rule("a recording's progress is kept until it's deleted", progress_is_kept)
 
     chunks_are_new = after.chunks.all_changes(before.chunks, ((id, end), old_row, new_row) => {
       chunk = new_row else return true
@@ -63,16 +67,38 @@ pub State is saved_state.Stored {
     new_blocks = after.blocks.total_change(before.blocks, _ => 1)
     tx.guard_rule("a change's blocks fit in memory", new_blocks <= max_blocks_per_change)
 
-    decoded = after.recordings.total_change(before.recordings, recording => recording.sample_bytes)
-    stored = after.chunks.total_change(before.chunks, chunk => chunk.size())
-      + after.blocks.total_change(before.blocks, block => block.size())
-    tx.guard_rule("as many samples are stored as were decoded", stored == decoded)
+    tx.guard_rule("as many samples are stored as were decoded", after.lost_bytes(before) == 0)
 
-    // No change, even one that's added later, alters what's stored for a complete instant.
+    // No change, even one that's added later, alters what's stored for a complete instant,
+    // unless the whole recording is gone.
     if not tx.skips_proof {
-      proved require every id: Id { after.extends(id, before) }
+      proved require every id: Id { after.extends(id, before) or after.is_gone(id) }
     }
   }
+}
+
+// The bytes of samples that a change decoded, less those that it added to the tables. A deleted
+// recording is left out, so that nothing done to it can hide a loss from another.
+fn State.lost_bytes(self, before: State) -> Int {
+  var lost = 0
+  _ = @recordings.all_changes(before.recordings, (_, old_row, new_row) => {
+    if new_row is some(later) { lost += later.sample_bytes - (old_row?.sample_bytes else 0) }
+    true
+  })
+
+  _ = @chunks.all_changes(before.chunks, ((id, _), old_row, new_row) => {
+    if old_row is some(chunk) and @recordings.has(id) { lost += chunk.size() }
+    if new_row is some(chunk) { lost -= chunk.size() }
+    true
+  })
+
+  _ = @blocks.all_changes(before.blocks, ((id, _, _), old_row, new_row) => {
+    if old_row is some(block) and @recordings.has(id) { lost += block.size() }
+    if new_row is some(block) { lost -= block.size() }
+    true
+  })
+
+  lost
 }
 
 // The id of the recording that has this name, or else of the next one that will.

@@ -146,3 +146,15 @@ test "acknowledged bytes can't be taken back, even if they hold no samples" {
   saved_state.run_rules(before, after, edit tx)
   expect tx.broken_rule is not none
 }
+
+test "a recording can only be removed by a deletion that gives its size and checksum" {
+  (extra_bytes, wrong_bits) = each((0, u32(0)), (1, 0), (0, 1))
+  is_deleted = is_allowed(state => {
+    Recording { received, checksum, .. } = state.recording(dish)
+    deletion = Deletion { size: received + extra_bytes, checksum: checksum ^ wrong_bits }
+    state.delete("dish", received, checksum)
+    state.deletions.put(dish, deletion)
+  })
+
+  expect is_deleted == (extra_bytes == 0 and wrong_bits == 0)
+}

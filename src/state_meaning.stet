@@ -27,6 +27,11 @@ pub spec fn State.current_id(self, name: Name) -> Id { Id.for_name(name, @genera
 
 pub spec fn State.progress(self, id: Id) -> Recording? { @recordings.row(id) }
 
+// The recording has been deleted, and its name has moved on.
+pub spec fn State.is_gone(self, id: Id) -> Bool {
+  @progress(id) is none and id.generation() < @generation(id.name())
+}
+
 // The recording is as it should be after its first `received` bytes, if `whole` is all that it will
 // ever be sent: the samples in `whole` are just those that are stored, and those still to be
 // decoded.

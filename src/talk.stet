@@ -94,6 +94,10 @@ fn respond(edit connection: listener.Connection, request: Request) {
       save_once_caught_up(id, state => state.finish(id, size, checksum))
       connection.send("OK\n")
     }
+    :delete(name, size, checksum) => {
+      save(makes_room: true, state => state.delete(name, size, checksum))
+      connection.send("OK\n")
+    }
     :status(name) => connection.send(protocol.status_line(saved_recording(name)))
     :list(after) => {
       names = store.read_state(database.state(), state => state.names_after(after))
@@ -123,9 +127,16 @@ fn with_room_for<E>(size: Int, receive: fn() -> Size fails E) -> Size {
 }
 
 // Makes one change, and waits until it's on disk. If `apply` fails, its edits are discarded.
-fn save<T: Copy + Owned>(apply: fn(edit State) -> T fails Rejection) -> T {
+// A change that `makes_room` is allowed even when the disk is full.
+fn save<T: Copy + Owned>(
+  makes_room: Bool = false,
+  apply: fn(edit State) -> T fails Rejection,
+) -> T {
   slots.run_when_free("changes", () => max_changes, max_wait_for_change, () => {
-    database.change(rules.no_caller(), (state, _) => apply(edit state))
+    database.change(rules.no_caller(), (state, tx) => {
+      if makes_room { tx.allow_when_full() }
+      apply(edit state)
+    })
   }) else fail listener.EndReason.full
 }
 

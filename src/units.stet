@@ -34,3 +34,5 @@ pub fn Id.for_name(name: Name, generation: Generation) -> Id {
 pub fn Id.just_after(name: Name) -> Id { Id("{name}!") }
 
 pub fn Id.name(self) -> Text { Text(self).cut(' ').0 }
+
+pub spec fn Id.generation(self) -> Int { Text(self).cut(' ').1?.parse_digits(10) else 0 }

@@ -27,3 +27,9 @@ with running_server():
     assert rig.call("STATUS well")[4] == "finished"
     for name in ["dish", "well"]:
         assert list(rig.read(name, 1, 0, 9)) == [(0, 2, b"abcd")]
+
+    rig.call(f"DELETE dish 34 {CHECKSUM}")
+    assert rig.call("LIST") == ["well"]
+    rig.upload("dish", 1, io.BytesIO(sideways.run_header(0, 3, [2]) + b"xyz"))
+    assert list(rig.read("dish", 1, 0, 9)) == [(0, 3, None)]
+    assert list(rig.read("dish", 2, 0, 9)) == [(0, 3, b"xyz")]
