@@ -594,6 +594,64 @@ test "of two deletions and a piece that race, just one succeeds" {
   })
 }
 
+test "a piece whose recording is deleted as it arrives isn't added to the next of that name" {
+  with_server(() => {
+    expect send("owner", "CREATE cut 2") == "OK"
+    request = piece_request("cut", 0, example())
+    begin_request("rig", request[..request.size - 40])
+    scenarios.wait(1s)
+    for _ in 0..each(1, 2) {
+      expect send("owner", "DELETE cut 0 0") == "OK"
+      expect send("owner", "CREATE cut 2") == "OK"
+    }
+
+    expect write_bytes("rig", request.last_items(40), 10s).bytes() == "ERR missing\n"
+    expect send("rig", "STATUS cut") == "OK 2 0 0 0 open"
+  })
+}
+
+test "a piece whose recording is deleted while it waits its turn is refused too" {
+  with_server(() => {
+    expect send("owner", "CREATE dish 2") == "OK"
+    for i in 0..16 { begin_request("silent-{i}", "PIECE dish 0 1048576 0\n") }
+    large = Rig { width: 2, periods: [Period { length: 33_000, channels: [1] }] }.stream()
+    expect send_bytes("waiting", piece_request("dish", 0, large)) == ""
+    expect send("owner", "DELETE dish 0 0") == "OK"
+    expect send("owner", "CREATE dish 2") == "OK"
+    expect write_bytes("waiting", "", 1m).bytes() == "ERR missing\n"
+  })
+}
+
+test "a piece whose recording is created as it arrives is taken" {
+  with_server(() => {
+    request = piece_request("dish", 0, example())
+    begin_request("rig", request[..request.size - 40])
+    expect send("owner", "CREATE dish 2") == "OK"
+    expect write_bytes("rig", request.last_items(40), 10s).bytes() == "OK 80\n"
+  })
+}
+
+test "a read that a deletion overtakes sends some whole parts, and then an error" {
+  long = Rig { width: 8, periods: [Period { length: 60_000, channels: [1] }] }.stream()
+  with_server(() => {
+    expect send("rig", "CREATE dish 8") == "OK"
+    expect send_bytes("rig", piece_request("dish", 0, long)) == "OK {long.size}"
+    undisturbed = read_channel(1, 0, 60_000)
+
+    beginning = write_bytes("analyst", "READ dish 1 0 60000\n", 0s).bytes()
+    scenarios.wait(1s)
+    expect send("rig", "DELETE dish {long.size} {crc.crc32(0, long)}") == "OK"
+    name = each("dish", "well")
+    upload_example(name)
+
+    reply = beginning + write_bytes("analyst", "", 10s).bytes()
+    expect reply.strip_suffix("ERR missing\n") is some(parts)
+      and not parts.is_empty()
+      and undisturbed.starts_with(concat([parts, "DATA "]))
+    expect_example("analyst", name)
+  })
+}
+
 // ## Sharing the connections
 
 fn sign_in(connection: Str, token: Str) -> Text {

@@ -56,8 +56,11 @@ pub fn begin(state: State, id: Id, channel: Channel, from: Instant, to: Instant)
 pub fn Cursor.is_done(self) -> Bool { @from >= @to }
 
 pub fn Cursor.next_excerpt(self, state: State) -> Excerpt {
+  // Once its recording is deleted, a read gets neither samples nor a gap, whoever has the name.
+  claim if state.progress(@id) is none { fails :missing } else { succeeds }
   claim every whole: [u8] {
-    if state.holds_start_of(@id, whole)
+    if succeeds
+        and state.holds_start_of(@id, whole)
         and state.finds_batches()
         and not @is_done()
         and @has_arrived(state) {

@@ -498,9 +498,11 @@ pub fn State.names_after(self, last: Name?) -> List<Text> {
 pub data Excerpt { stretches: List<Stretch>, end: Instant }
 
 // Reads the first batch or chunk that ends after `instant`. There may be none even if the instant
-// is complete, because a batch in which every channel was off leaves no blocks.
+// is complete, because a batch in which every channel was off leaves no blocks. It fails if the
+// recording has been deleted, since rows that were cleared away would look just the same.
 pub fn State.excerpt_after(self, id: Id, channel: Channel, instant: Instant) -> Excerpt? {
-  claim if @is_valid(id) and @finds_batches() and @progress(id) is some(recording) {
+  claim if @progress(id) is none { fails :missing } else { succeeds }
+  claim if succeeds and @is_valid(id) and @finds_batches() and @progress(id) is some(recording) {
     if result is some(excerpt) {
       instant < excerpt.end
         and blocks.stretches_fit(excerpt.stretches, recording.decoder.width, 0, excerpt.end)
@@ -514,6 +516,7 @@ pub fn State.excerpt_after(self, id: Id, channel: Channel, instant: Instant) -> 
     }
   }
 
+  if not @recordings.has(id) { fail Rejection.missing }
   if @batch_end_after(id, instant) is some(end) {
     block = @blocks.get((id, end, channel)) else return Excerpt { stretches: [], end }
     return Excerpt { stretches: block.stretches(), end }
