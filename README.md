@@ -63,6 +63,7 @@ A request is one line of words. Numbers are decimal, and `crc` is zlib's CRC-32.
 | `DELETE name size crc`, as `STATUS` would give them | `OK`, once that's on disk. The name is then free. |
 | `STATUS name` | `OK width received crc instants open`, or `finished` in place of `open`. The `crc` is of all the bytes received, and `instants` counts the complete ones. |
 | `LIST [after]` | `OK`, and the next 100 names |
+| `USAGE` | `OK recordings bytes clearing`: the number of recordings, the sum of their received bytes, and the number of deleted ones that aren't yet cleared away |
 | `CHANNELS name` | `OK`, and the channels that have any samples |
 | `READ name channel from to` | Any number of parts, and then `OK until` |
 

@@ -36,7 +36,8 @@ fn Tokens.listed_role(self, token: Str) -> Role? {
 
 pub fn Role.allows(self, request: Request) -> Bool {
   match request {
-    :auth(..) | :status(..) | :list(..) | :channels(..) | :read(..) => self is not :stranger
+    :auth(..) | :status(..) | :list(..) | :usage | :channels(..) | :read(..) =>
+      self is not :stranger
     :create(..) | :piece(..) | :finish(..) | :delete(..) => self is :uploader
   }
 }

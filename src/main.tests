@@ -442,7 +442,7 @@ test "a stranger can do nothing, and an analyst can only read, even one who's an
   with_server(() => {
     token = each(analyst_token, token_in_both)
     expect send("rig", "CREATE dish 2") == "OK"
-    reads: List<Text> = ["LIST", "STATUS dish", "CHANNELS dish", "READ dish 0 0 1"]
+    reads: List<Text> = ["LIST", "USAGE", "STATUS dish", "CHANNELS dish", "READ dish 0 0 1"]
     writes: List<Text> = ["CREATE well 2", "PIECE dish 0 0 0", "FINISH dish 0 0", "DELETE dish 0 0"]
     for line in reads + writes + ["AUTH guess"] {
       refusal = write_bytes("stranger: {line}", "{line}\n", 1s)
@@ -519,6 +519,18 @@ fn expect_example(connection: Str, name: Str) {
     == "{data_part(0, 2, [10, 0, 11, 0])}GAP 2 4\n{data_part(4, 5, [14, 0])}OK 5"
   expect send(connection, "READ {name} 2 0 5")
     == "{data_part(0, 5, [20, 0, 21, 0, 22, 0, 23, 0, 24, 0])}OK 5"
+}
+
+test "USAGE counts the recordings and all of their bytes, for any token" {
+  with_server(() => {
+    expect send("rig", "USAGE") == "OK 0 0 0"
+    for name in ["dish-1", "dish-10"] { upload_example(name) }
+    expect exchange("ann", analyst_token, "USAGE\n").bytes() == "OK 2 160 0\n"
+
+    expect send("rig", "CREATE dish 2") == "OK"
+    expect send_piece("rig", 0, 39) == "OK 39"
+    expect send("rig", "USAGE") == "OK 3 199 0"
+  })
 }
 
 test "a deletion that's refused changes nothing" {

@@ -16,6 +16,7 @@ pub type Request =
   | delete(name: Name, size: Size, checksum: u32)
   | status(name: Name)
   | list(after: Name?)
+  | usage
   | channels(name: Name)
   | read(name: Name, channel: Channel, from: Instant, to: Instant)
 
@@ -36,6 +37,7 @@ pub fn parse(line: [u8]) -> Request? {
     ["STATUS", name] => :status(try Name.of(name))
     ["LIST"] => :list(none)
     ["LIST", after] => :list(some(try Name.of(after)))
+    ["USAGE"] => :usage
     ["CHANNELS", name] => :channels(try Name.of(name))
     ["READ", name, channel, start, end] => {
       (from, to) = (try Instant.of(try number(start)), try Instant.of(try number(end)))

@@ -494,6 +494,16 @@ pub fn State.names_after(self, last: Name?) -> List<Text> {
   later.limit(names_per_page).keys().map(id => id.name())
 }
 
+pub data Usage { recordings: Size, bytes: Int, clearing: Size }
+
+// This adds up the rows each time, since earlier versions kept no total to go on from.
+pub fn State.usage(self) -> Usage {
+  var bytes = 0
+  for row in @recordings.all() { bytes += row.read(recording => recording.received) }
+
+  Usage { recordings: @recordings.size(), bytes, clearing: @deletions.size() }
+}
+
 // All of a channel's samples in one batch or chunk, and the instant where that ends.
 pub data Excerpt { stretches: List<Stretch>, end: Instant }
 

@@ -103,6 +103,10 @@ fn respond(edit connection: listener.Connection, request: Request) {
       names = store.read_state(database.state(), state => state.names_after(after))
       connection.send(protocol.list_line(names))
     }
+    :usage => {
+      usage = store.read_state(database.state(), state => state.usage())
+      connection.send("OK {usage.recordings} {usage.bytes} {usage.clearing}\n")
+    }
     :channels(name) => {
       channels = saved_recording(name).channels.keys().sorted()
       connection.send(protocol.list_line(channels))
