@@ -137,6 +137,9 @@ pub fn clip(stretches: [Stretch], from: Instant, to: Instant) -> List<Stretch> {
 // The number of bytes of samples.
 pub fn Block.size(self) -> Int { @samples.size }
 
+// A block of very short stretches is mostly spans, each of which is three 8-byte numbers.
+pub fn Block.size_in_memory(self) -> Int { @samples.size + 24 * @spans.size }
+
 pub fn Block.stretches(self) -> List<Stretch> {
   claim every byte: SampleByte { stretches_have(result, byte) == @has(byte) }
   claim every width: Int, from: Int, to: Int {

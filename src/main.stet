@@ -10,6 +10,7 @@ import server/listener
 import server/saved_state
 import server/saved_state_disk
 import ./access
+import ./clearing
 import ./places { AnalystPlaces, Places }
 import ./state { database }
 import ./talk
@@ -23,7 +24,7 @@ data Options is cli.Cli {
   memory: Budget = 256,  // the memory budget, in MiB
 }
 
-// Nothing is ever deleted, so rewriting the whole store to erase old rows would be wasted work.
+// Clearing erases what has been deleted, so doing that on a schedule too would be wasted work.
 const store_options: saved_state.Options = saved_state.Options { erase_within: forever }
 
 fn run_listener(address: net.Address, listener_options: listener.Options, tokens: access.Tokens) {
@@ -35,6 +36,7 @@ fn run_listener(address: net.Address, listener_options: listener.Options, tokens
       port => Console.line("listening on {address.line_with_port(port)}"),
       connection => talk.handle_connection(edit connection, tokens),
       talk.send_goodbye,
+      background: clearing.run,
     )
     if not has_listened { tasks.quit(1) }
   }

@@ -521,6 +521,12 @@ fn expect_example(connection: Str, name: Str) {
     == "{data_part(0, 5, [20, 0, 21, 0, 22, 0, 23, 0, 24, 0])}OK 5"
 }
 
+// Gives clearing some time to end.
+fn expect_usage(connection: Str, expected: Str) {
+  scenarios.wait(10s)
+  expect send(connection, "USAGE") == expected
+}
+
 test "USAGE counts the recordings and all of their bytes, for any token" {
   with_server(() => {
     expect send("rig", "USAGE") == "OK 0 0 0"
@@ -564,6 +570,7 @@ test "a deleted recording stays gone, and the next of its name has nothing of it
 
     expect send("after", "LIST") == "OK dish-10"
     expect_example("after", "dish-10")
+    expect_usage("after", "OK 1 80 0")
 
     expect send("after", "CREATE dish-1 1") == "OK"
     expect send("after", "STATUS dish-1") == "OK 1 0 0 0 open"
@@ -573,6 +580,7 @@ test "a deleted recording stays gone, and the next of its name has nothing of it
     expect send("after", "READ dish-1 1 0 5") == "GAP 0 3\nOK 3"
     expect send("after", "READ dish-1 2 0 5") == "{data_part(0, 3, "xyz")}OK 3"
     expect send("after", "LIST") == "OK dish-1 dish-10"
+    expect send("after", "USAGE") == "OK 2 103 0"
   })
 }
 
@@ -661,6 +669,56 @@ test "a read that a deletion overtakes sends some whole parts, and then an error
       and not parts.is_empty()
       and undisturbed.starts_with(concat([parts, "DATA "]))
     expect_example("analyst", name)
+  })
+}
+
+test "whatever fails, a recording is whole or gone, and clearing it spares the next of its name" {
+  set_time_limit(120s)
+  with_server(() => {
+    for name in ["dish", "dish-1"] { upload_example(name) }
+    reply = simulate(() => {
+      answer = send("rig", "DELETE dish 80 923807213")
+      scenarios.wait(1s)
+      answer
+    })
+
+    power_loss()
+    start([])
+    if send("after", "STATUS dish") != "ERR missing" {
+      expect reply != "OK"
+      expect_example("after", "dish")
+      expect send("after", "DELETE dish 80 923807213") == "OK"
+    }
+
+    expect send("after", "CREATE dish 2") == "OK"
+    expect send_piece("after", 0, 126) == "OK 126"
+    expect_usage("after", "OK 2 206 0")
+    expect_example("after", "dish-1")
+    expect read_channel(1, 0, 12)
+      == concat([samples(1, 0, 4), "GAP 4 9\n", samples(1, 9, 12), "OK 12\n"])
+  })
+}
+
+// This disk takes writes again once something is freed, which `set_disk_fault(:full)` never does.
+test "a recording can be deleted when the disk is full, and uploads then have room" {
+  set_time_limit(120s)
+  large = Rig { width: 8, periods: [Period { length: 4 << 20, channels: [1] }] }.stream()
+  with_server(() => {
+    scenarios.main_host().edit_disk(disk => disk.free_bytes = large.size)
+    for name in ["dish", "well"] { expect send("rig", "CREATE {name} 8") == "OK" }
+    var received = 0
+    for piece in large.chunks(1 << 20) {
+      reply = send_bytes("rig", piece_request("well", received, piece))
+      if reply == "ERR down" { break }
+      received += piece.size
+      expect reply == "OK {received}"
+    }
+
+    expect 0 < received < large.size
+    scenarios.main_host().edit_disk(disk => disk.free_bytes = 0)
+    expect send("owner", "DELETE well {received} {crc.crc32(0, large[..received])}") == "OK"
+    expect_usage("owner", "OK 1 0 0")
+    expect send_bytes("resumed", piece_request("dish", 0, large[..1 << 20])) == "OK 1048576"
   })
 }
 

@@ -61,8 +61,20 @@ pub State is saved_state.Stored {
 
     tx.guard_rule("a chunk is only saved for instants that have just arrived", chunks_are_new)
 
-    blocks_are_fixed = after.blocks.all_old_rows(before.blocks, _ => false)
-    tx.guard_rule("a block is never changed or removed", blocks_are_fixed)
+    blocks_are_fixed = after.blocks.all_changes(before.blocks, ((id, _, _), old_row, new_row) => {
+      old_row is none or (new_row is none and not before.recordings.has(id))
+    })
+
+    tx.guard_rule(
+      "a block never changes, and stays until its recording is deleted",
+      blocks_are_fixed,
+    )
+
+    nothing_is_left = after.deletions.all_changes(before.deletions, (id, _, new_row) => {
+      new_row is not none or not after.has_samples(id)
+    })
+
+    tx.guard_rule("a deletion is remembered until its samples are cleared away", nothing_is_left)
 
     new_blocks = after.blocks.total_change(before.blocks, _ => 1)
     tx.guard_rule("a change's blocks fit in memory", new_blocks <= max_blocks_per_change)

@@ -4,19 +4,29 @@ import ./model { Period, Pick, Rig }
 const dish = Id.for_name("dish", 0)
 
 fn state_with(rig: Rig, piece_size: Int) -> State {
-  var state = State.new(), offset: Size = 0
+  var state = State.new()
+  upload_dish(edit state, rig, piece_size)
+  state
+}
+
+fn upload_dish(edit state: State, rig: Rig, piece_size: Int) {
+  var offset: Size = 0
+  id = state.id_of("dish")
   state.create("dish", rig.width)
   stream = rig.stream()
   for bytes in stream.chunks(piece_size) {
-    offset = state.add_piece(dish, Piece { offset, checksum: crc.crc32(0, bytes), bytes })
+    offset = state.add_piece(id, Piece { offset, checksum: crc.crc32(0, bytes), bytes })
   }
-
-  state
 }
 
 fn finish_dish(edit state: State) {
   recording = state.recording(dish)
   state.finish(dish, recording.received, recording.checksum)
+}
+
+fn delete_dish(edit state: State) {
+  recording = state.recording(dish)
+  state.delete("dish", recording.received, recording.checksum)
 }
 
 fn steady_rig(channel_count: Int, length: Int) -> Rig {
@@ -53,6 +63,17 @@ test "a channel that keeps going off doesn't pile up stretches" {
     .values()
     .map(block => block.stretches().size)
   expect counts.size > 0 and counts.all(count => count <= 1_024)
+}
+
+test "deleting touches no samples, and clearing takes a bounded number at a time" {
+  (rig, most_blocks) = each((steady_rig(1, 700_000), 64), (steady_rig(4_096, 1), 2_048))
+  var state = state_with(rig, 1 << 20)
+  finish_dish(edit state)
+  count = state.blocks.size()
+  delete_dish(edit state)
+  expect state.blocks.size() == count
+  expect not state.clear_some(dish)
+  expect 0 < count - state.blocks.size() <= most_blocks < count
 }
 
 test "recordings are listed 100 at a time" {
@@ -104,7 +125,10 @@ test "the next batch is the recording's first that ends after the instant" (
 
 // Starts from a recording that has one block and one chunk.
 fn is_allowed(make_edit: fn(edit State) fails Rejection) -> Bool {
-  before = state_with(steady_rig(1, 9_000), 34_000)
+  is_allowed_from(state_with(steady_rig(1, 9_000), 34_000), make_edit)
+}
+
+fn is_allowed_from(before: State, make_edit: fn(edit State) fails Rejection) -> Bool {
   var after = copy before, tx = saved_state.fake_tx("", Moment.epoch())
   make_edit(edit after)
   saved_state.run_rules(before, after, edit tx)
@@ -157,4 +181,27 @@ test "a recording can only be removed by a deletion that gives its size and chec
   })
 
   expect is_deleted == (extra_bytes == 0 and wrong_bits == 0)
+}
+
+test "a deletion can't be forgotten while any of its blocks or chunks are left" {
+  (clears_blocks, clears_chunks) = (each(true, false), each(true, false))
+  var before = state_with(steady_rig(1, 9_000), 34_000)
+  delete_dish(edit before)
+  is_forgotten = is_allowed_from(before, state => {
+    if clears_blocks { _ = state.blocks.remove_range(:all) }
+    if clears_chunks { _ = state.chunks.remove_range(:all) }
+    state.forget(dish)
+  })
+
+  expect is_forgotten == (clears_blocks and clears_chunks)
+}
+
+test "clearing one recording can't take a block or a chunk from the next of its name" {
+  var before = state_with(steady_rig(1, 9_000), 34_000)
+  delete_dish(edit before)
+  upload_dish(edit before, steady_rig(1, 9_000), 34_000)
+  next = before.id_of("dish")
+  expect is_allowed_from(before, state => _ = state.clear_some(dish))
+  expect not is_allowed_from(before, state => _ = state.blocks.remove_range(:under(next)))
+  expect not is_allowed_from(before, state => _ = state.chunks.remove_range(:all))
 }
