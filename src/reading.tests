@@ -2,17 +2,24 @@
 import crc
 import server/saved_state
 import ./batch { Limits }
-import ./model { DrawnPeriod, Length, Pick, PieceSize, Rig }
+import ./model { DrawnPeriod, Length, Period, Pick, PieceSize, Rig }
 import ./recording { Piece }
 import ./rejection { Rejection }
-import ./units { Width }
+import ./units { Name, Width }
 
 const dish = Id.for_name("dish", 0)
 
 // Reads every channel, and expects just the rig's samples and gaps, up to `complete_until`.
-fn expect_reads(state: State, rig: Rig, from: Instant, to: Instant, complete_until: Instant) {
+fn expect_reads(
+  state: State,
+  id: Id,
+  rig: Rig,
+  from: Instant,
+  to: Instant,
+  complete_until: Instant,
+) {
   for channel in model.drawn_channels {
-    var cursor = begin(state, dish, Channel(channel), from, to)
+    var cursor = begin(state, id, Channel(channel), from, to)
     var found = List<List<u8>?>(), was_gap = false
     while not cursor.is_done() {
       for part in cursor.move_past(cursor.next_excerpt(state)) {
@@ -75,17 +82,96 @@ test "after each piece, every channel reads as it was recorded" (
   for piece in model.cut(rig.stream(), sizes) {
     upload(edit state, dish, piece, limits)
     complete_until = state.recording(dish).decoder.complete_until()
-    expect_reads(state, rig, 0, Int.max_value(), complete_until)
-    expect_reads(state, rig, from, from + length, complete_until)
+    expect_reads(state, dish, rig, 0, Int.max_value(), complete_until)
+    expect_reads(state, dish, rig, from, from + length, complete_until)
   }
 
-  expect_reads(state, rig, 0, Int.max_value(), rig.length())
+  expect_reads(state, dish, rig, 0, Int.max_value(), rig.length())
   while state.is_behind(dish) {
     change(edit state, draft => draft.catch_up(dish, Limits { new_blocks: 1 }))
-    expect_reads(state, rig, 0, Int.max_value(), rig.length())
+    expect_reads(state, dish, rig, 0, Int.max_value(), rig.length())
   }
 
   whole = rig.stream()
   change(edit state, draft => draft.finish(dish, whole.size, crc.crc32(0, whole)))
-  expect_reads(state, rig, 0, Int.max_value(), rig.length())
+  expect_reads(state, dish, rig, 0, Int.max_value(), rig.length())
+}
+
+// ## Deleting
+
+type Step = create(Width) | send(PieceSize) | delete | clear | begin_read(Pick) | read_on
+
+// What the test knows of a recording. `number` is the step that created it.
+data Known { number: Int, rig: Rig, received: Size = 0 }
+data Reader { cursor: Cursor, began_on: Known }
+
+// The runs differ from one recording to the next, so that one's samples are wrong for another.
+fn numbered_rig(number: Int, width: Width) -> Rig {
+  periods = List.filled_by(4, i => Period {
+    length: 1 + (number + i) % 5,
+    channels: model.drawn_channels[(number + i) % 3..],
+  })
+
+  Rig { width, periods }
+}
+
+fn expect_true_of(rig: Rig, channel: Channel, part: Part) {
+  match part {
+    :samples(stretch) => for i, sample in stretch.samples.chunks(rig.width) {
+      expect rig.sample(channel, stretch.start + i) is some(recorded) and recorded == sample
+    }
+    :gap(start, end) => for instant in start..end { expect rig.sample(channel, instant) is none }
+  }
+}
+
+test "however uploads, reads, deletions and clearing mix, each recording is whole or gone" (
+  steps: [(Bool, Step); 60],
+  block_limit: u8,
+) {
+  limits = Limits { block: block_limit, cleared: 1 }  // Clearing takes one block at a time.
+  var state = State.new(), known = Map<Name, Known>(), readers = List<Reader>()
+  for number, (is_first, step) in steps {
+    name: Name = if is_first { "dish" } else { "dish-1" }
+    match step {
+      :create(width) => if not known.has(name) {
+        change(edit state, draft => draft.create(name, width))
+        known[name] = Known { number, rig: numbered_rig(number, width) }
+      }
+      :send(size) => if edit known.get(name) is some(live) {
+        bytes = copy live.rig.stream()[live.received..].first_items(4 * size)
+        upload(edit state, state.id_of(name), bytes, limits)
+        live.received += bytes.size
+      }
+      :delete => if known.swap_remove(name) is some(live) {
+        checksum = crc.crc32(0, live.rig.stream()[..live.received])
+        change(edit state, draft => draft.delete(name, live.received, checksum))
+      }
+      :clear => for id in state.next_deletions(2) {
+        change(edit state, draft => if draft.clear_some(id, limits) { draft.forget(id) })
+      }
+      :begin_read(pick) => if known.get(name) is some(began_on) {
+        channel = Channel(model.drawn_channels[pick])
+        cursor = begin(state, state.id_of(name), channel, 0, Int.max_value())
+        readers.push(Reader { cursor, began_on })
+      }
+      :read_on => for edit reader in readers {
+        if reader.cursor.is_done() { continue }
+        if known.any((_, live) => live.number == reader.began_on.number) {
+          for part in reader.cursor.move_past(reader.cursor.next_excerpt(state)) {
+            expect_true_of(reader.began_on.rig, reader.cursor.channel, part)
+          }
+        } else {
+          expect reader.cursor.next_excerpt(state) fails :missing
+        }
+      }
+    }
+
+    expect state.names_after(none) == known.keys().sorted()
+    expect state.usage().bytes == known.values().sum(live => live.received)
+    for each_name, live in known {
+      id = state.id_of(each_name)
+      complete_until = state.recording(id).decoder.complete_until()
+      expect_reads(state, id, live.rig, 0, Int.max_value(), complete_until)
+    }
+  }
 }
