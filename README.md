@@ -38,6 +38,8 @@ It prints:
 
 After an interruption, call `upload` again to resume. A `Client` makes one request at a time, so use one for each channel that you read side by side.
 
+`client.delete("dish-1", io.BytesIO(recording))` deletes it, given an archived copy that has just the bytes that the server received. A read that a deletion cuts short raises `Refused("missing")`.
+
 ## A recording's bytes
 
 A recording is a series of *runs*. Each is a little-endian header and then its samples:

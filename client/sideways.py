@@ -72,8 +72,19 @@ class Client:
             raise ValueError("the file is empty")
         self.call(f"FINISH {name} {offset} {checksum}")
 
+    def delete(self, name, archived):
+        """Deletes the recording, if the file has just the bytes that the server has received."""
+        if archived.seekable():
+            archived.seek(0)
+
+        size = checksum = 0
+        while piece := archived.read(MAX_PIECE_SIZE):
+            size, checksum = size + len(piece), zlib.crc32(piece, checksum)
+        self.call(f"DELETE {name} {size} {checksum}")
+
     def read(self, name, channel, start, end):
-        """Yields (start, end, samples) for each complete part. A gap's samples are None."""
+        """Yields (start, end, samples) for each complete part. A gap's samples are None. If the
+        recording is deleted before the last part is sent, it raises Refused("missing")."""
         self.send(f"READ {name} {channel} {start} {end}")
         replies = self.replies
         while (words := self._read_words())[0] != "OK":

@@ -76,6 +76,32 @@ def an_upload_succeeds_only_if_the_server_has_it_all():
             assert (int(received), int(checksum)) == whole, (kind, piece_size, lost)
 
 
+def only_an_exact_copy_deletes_a_recording():
+    client, archived = connect(), io.BytesIO(RECORDING)
+    client.upload("archived", 1, archived)
+    for wrong, reason in [
+        (b"", "offset"),
+        (RECORDING[:-1], "offset"),
+        (RECORDING + b"!", "offset"),
+        (RECORDING[:-1] + b"!", "checksum"),
+    ]:
+        assert refusal(lambda: client.delete("archived", Pipe(wrong))) == reason
+    client.delete("archived", archived)
+    assert refusal(lambda: client.delete("archived", archived)) == "missing"
+
+
+def a_read_that_a_deletion_cuts_short():
+    length = 4 << 20  # This is more than the network can hold, so the read can't end by itself.
+    archived = io.BytesIO(sideways.run_header(0, length, [0]) + bytes(8 * length))
+    owner, analyst = connect(), connect()
+    owner.upload("long", 8, archived)
+    parts = analyst.read("long", 0, 0, length)
+    next(parts)
+    owner.delete("long", archived)
+    assert refusal(lambda: list(parts)) == "missing"
+    assert list(analyst.read("dish", 2, 0, 5)) == PARTS[2]
+
+
 def losing_request(number):
     """A client whose connection breaks just as it sends that request, counting from 1."""
     client, count = connect(), itertools.count(1)
@@ -104,3 +130,5 @@ with running_server():
     every_answer_is_to_its_own_request()
     an_upload_whose_only_piece_was_lost()
     an_upload_succeeds_only_if_the_server_has_it_all()
+    only_an_exact_copy_deletes_a_recording()
+    a_read_that_a_deletion_cuts_short()
