@@ -2,14 +2,15 @@
 """Checks that the largest and most awkward loads keep within the smallest memory budget.
 
 The arguments are the size of the long recording in MiB, and the number of rigs whose channels
-change at every instant. slow/memory.sh passes larger ones."""
+change at every instant. slow/memory.sh passes larger ones. Only then is everything deleted at the
+end, since that takes over a minute."""
 import io
 import random
 import sys
 import time
 from concurrent.futures import ThreadPoolExecutor
 
-from support.harness import connect, running_server, sideways
+from support.harness import connect, peak_mib, running_server, sideways, wait_until_cleared
 
 BUDGET_MIB = 256
 CONNECTIONS = 64  # README.md says that this budget allows this many.
@@ -124,9 +125,14 @@ def stalled_readers():
         assert beginning + b"".join(part[2] for part in reader) == noise * 32
 
 
-def peak_mib(server):
-    with open(f"/proc/{server.pid}/status") as status:
-        return next(int(line.split()[1]) for line in status if line.startswith("VmHWM")) // 1024
+def deleting_it_all():
+    [owner] = connect_all(1)
+    while names := owner.call("LIST"):
+        for name in names:
+            _, received, checksum, *_ = owner.call(f"STATUS {name}")
+            owner.call(f"DELETE {name} {received} {checksum}")
+    wait_until_cleared(1800)
+    assert connect().call("USAGE") == ["0", "0", "0"]
 
 
 with running_server("--memory", str(BUDGET_MIB)) as server:
@@ -137,6 +143,7 @@ with running_server("--memory", str(BUDGET_MIB)) as server:
         channels_that_change_at_every_instant,
         rigs_that_scan_their_electrodes,
         stalled_readers,
+        *([deleting_it_all] if len(sys.argv) > 1 else []),
     ]:
         began = time.monotonic()
         load()

@@ -8,7 +8,7 @@ import pathlib
 import subprocess
 import zlib
 
-from support.harness import connect, refusal, running_server, sideways
+from support.harness import connect, refusal, running_server, sideways, wait_until_cleared
 
 GOOD_RUN = sideways.run_header(0, 2, [1]) + b"abcd"
 CHECKSUM = zlib.crc32(GOOD_RUN + sideways.run_header(3, 4, [1])[:10])
@@ -31,5 +31,6 @@ with running_server():
     rig.call(f"DELETE dish 34 {CHECKSUM}")
     assert rig.call("LIST") == ["well"]
     rig.upload("dish", 1, io.BytesIO(sideways.run_header(0, 3, [2]) + b"xyz"))
+    wait_until_cleared()
     assert list(rig.read("dish", 1, 0, 9)) == [(0, 3, None)]
     assert list(rig.read("dish", 2, 0, 9)) == [(0, 3, b"xyz")]

@@ -4,6 +4,7 @@ import os
 import pathlib
 import subprocess
 import sys
+import time
 
 sys.path.insert(0, str(pathlib.Path(__file__).resolve().parents[2] / "client"))
 import sideways
@@ -13,8 +14,9 @@ ANALYST_TOKEN = "fedcba9876543210fedc"
 
 
 @contextlib.contextmanager
-def running_server(*flags):
-    command = [os.environ["PROGRAM"], "--listen", f"127.0.0.1:{os.environ['PORT']}", *flags]
+def running_server(*flags, program=None):
+    program = program or os.environ["PROGRAM"]
+    command = [program, "--listen", f"127.0.0.1:{os.environ['PORT']}", *flags]
     tokens = {"UPLOADERS": f"rig:{TOKEN}", "ANALYSTS": f"ann:{ANALYST_TOKEN}"}
     settings = {**os.environ, **tokens, "BACKUP_SENT": "none"}
     with subprocess.Popen(command, env=settings, stdout=subprocess.PIPE) as server:
@@ -34,3 +36,15 @@ def refusal(request):
         request()
     except sideways.Refused as refused:
         return refused.args[0]
+
+
+def peak_mib(server):
+    with open(f"/proc/{server.pid}/status") as status:
+        return next(int(line.split()[1]) for line in status if line.startswith("VmHWM")) // 1024
+
+
+def wait_until_cleared(seconds=300):
+    client, deadline = connect(), time.monotonic() + seconds
+    while client.call("USAGE")[2] != "0":
+        assert time.monotonic() < deadline, "clearing didn't end"
+        time.sleep(0.1)
