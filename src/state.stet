@@ -37,6 +37,7 @@ pub const database = saved_state.Database<State>.new()
 
 pub fn State.new() -> State {
   claim every id: Id { result.is_valid(id) }
+  claim result.has_right_names()
 
   State {}
 }
@@ -85,6 +86,10 @@ pub State is saved_state.Stored {
     // unless the whole recording is gone.
     if not tx.skips_proof {
       proved require every id: Id { after.extends(id, before) or after.is_gone(id) }
+
+      // Nor does any bring a deleted recording back, or part another from its name.
+      proved require every id: Id { after.is_gone(id) or not before.is_gone(id) }
+      proved require if before.has_right_names() { after.has_right_names() }
     }
   }
 }

@@ -12,6 +12,30 @@ const block_overhead = 2_048
 data Deletion { size: Size, checksum: u32 }
 
 pub fn State.delete(edit self, name: Name, size: Size, checksum: u32) {
+  spec deleted = (old self).current_id(name)
+
+  // It never deletes more than the client has archived, and gives the first reason not to.
+  claim match (old self).progress(deleted) {
+    none => fails :missing
+    some(earlier) if size != earlier.received => fails :offset
+    some(earlier) if checksum != earlier.checksum => fails :checksum
+    some(_) => succeeds
+  }
+
+  claim if fails { identical(self, old self) } else { @is_gone(deleted) }
+  claim if succeeds { @deletions.row(deleted) is not none }
+
+  // No other recording changes, or loses its name.
+  claim @has_same_others(deleted, old self)
+  claim every other: Name {
+    other == name or @current_id(other) == (old self).current_id(other)
+  }
+
+  // The name is free, and leads to nothing that the next recording could inherit.
+  claim if succeeds and (old self).has_right_names() and (old self).is_valid(@current_id(name)) {
+    @progress(@current_id(name)) is none and @has_no_samples(@current_id(name))
+  }
+
   id = @id_of(name)
   @recording(id).check_same_bytes(size, checksum)
   @recordings.remove(id)
@@ -23,21 +47,28 @@ pub fn State.next_deletions(self, most: Size) -> List<Id> { @deletions.all().lim
 
 // Removes some of a deleted recording's samples, and returns whether none are left.
 pub fn State.clear_some(edit self, id: Id, limits: Limits = Limits {}) -> Bool {
+  // Only a deleted recording loses anything, even if a later one has its name.
+  claim @differs_only_in(id, old self) and identical(@recordings, old @recordings)
+  claim every other: Id { @extends(other, old self) }
+  claim if result { @has_no_samples(id) }
+
   if @recordings.has(id) { panic("only a deleted recording is cleared") }
 
-  var count = 0, size = 0
+  count = @blocks_per_change(id, limits)
+  if not @blocks.remove_range(:under(id), count).is_empty() { return false }
+  @chunks.remove_range(:under(id), chunks_per_change).is_empty()
+}
+
+// Blocks range from one byte to 128 KiB, so this goes by the sizes of those that are next.
+fn State.blocks_per_change(self, id: Id, limits: Limits) -> Int {
+  var count = 1, size = 0
   for row in @blocks.all().under(id) {
-    count += 1
     size += block_overhead + row.read(block => block.size_in_memory())
     if size >= limits.cleared { break }
+    count += 1
   }
 
-  if count == 0 {
-    return @chunks.remove_range(:under(id), chunks_per_change).is_empty()
-  }
-
-  _ = @blocks.remove_range(:under(id), count)
-  false
+  count
 }
 
 // Stops counting a deleted recording, once it has been cleared away.

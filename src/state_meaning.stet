@@ -32,6 +32,13 @@ pub spec fn State.is_gone(self, id: Id) -> Bool {
   @progress(id) is none and id.generation() < @generation(id.name())
 }
 
+// Each recording is the one that its name leads to.
+spec fn State.has_right_names(self) -> Bool {
+  every name: Name, generation: Generation {
+    @progress(Id.for_name(name, generation)) is none or generation == @generation(name)
+  }
+}
+
 // The recording is as it should be after its first `received` bytes, if `whole` is all that it will
 // ever be sent: the samples in `whole` are just those that are stored, and those still to be
 // decoded.
@@ -133,8 +140,13 @@ spec fn State.blocks_fit(self, id: Id, width: Width, until: Instant) -> Bool {
   }
 }
 
-// Every other recording has just the rows that it had.
+// Every name has the id that it had, and only this recording has changed.
 pub spec fn State.differs_only_in(self, id: Id, before: State) -> Bool {
+  identical(@generations, before.generations) and @has_same_others(id, before)
+}
+
+// Every other recording has just the rows that it had.
+spec fn State.has_same_others(self, id: Id, before: State) -> Bool {
   every other: Id { other == id or @has_same_rows(other, before) }
 }
 

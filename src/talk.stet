@@ -72,6 +72,9 @@ pub fn handle_connection(edit connection: listener.Connection, tokens: Tokens) {
 }
 
 fn respond(edit connection: listener.Connection, request: Request) {
+  // Only DELETE deletes, and just what it names.
+  claim before State.delete(_, name, size, checksum) { request == :delete(name, size, checksum) }
+
   match request {
     :auth(_) => connection.send("OK\n")
     :create(name, width) => {

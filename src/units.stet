@@ -27,6 +27,9 @@ pub type Generation = Int where 0 <= it
 pub type Id = distinct Text
 
 pub fn Id.for_name(name: Name, generation: Generation) -> Id {
+  // So no two recordings ever have the same id.
+  claim result.name() == name and result.generation() == generation
+
   Id(if generation == 0 { name } else { "{name} {generation}" })
 }
 
