@@ -77,7 +77,12 @@ pub State is saved_state.Stored {
 
     tx.guard_rule("a deletion is remembered until its samples are cleared away", nothing_is_left)
 
-    new_blocks = after.blocks.total_change(before.blocks, _ => 1)
+    var new_blocks = 0  // Those that are cleared away don't make room for more.
+    _ = after.blocks.all_changes(before.blocks, (_, old_row, _) => {
+      if old_row is none { new_blocks += 1 }
+      true
+    })
+
     tx.guard_rule("a change's blocks fit in memory", new_blocks <= max_blocks_per_change)
 
     tx.guard_rule("as many samples are stored as were decoded", after.lost_bytes(before) == 0)

@@ -205,3 +205,22 @@ test "clearing one recording can't take a block or a chunk from the next of its 
   expect not is_allowed_from(before, state => _ = state.blocks.remove_range(:under(next)))
   expect not is_allowed_from(before, state => _ = state.chunks.remove_range(:all))
 }
+
+test "clearing blocks away doesn't let a change save more of them" {
+  var before = state_with(steady_rig(4_096, 1), 1 << 20)
+  finish_dish(edit before)
+  delete_dish(edit before)
+  names: List<Name> = each(["a", "b"], ["a", "b", "c"])
+  bytes = steady_rig(4_096, 1).stream()
+  piece = Piece { offset: 0, checksum: crc.crc32(0, bytes), bytes }
+  is_saved = is_allowed_from(before, state => {
+    _ = state.blocks.remove_range(:all)
+    for name in names {
+      state.create(name, 8)
+      id = state.id_of(name)
+      state.finish(id, state.add_piece(id, piece), piece.checksum)
+    }
+  })
+
+  expect is_saved == (names.size == 2)
+}
