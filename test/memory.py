@@ -126,13 +126,18 @@ def stalled_readers():
 
 
 def deleting_it_all():
+    """The two hungriest loads then run again, under the same names, while it's cleared away."""
     [owner] = connect_all(1)
     while names := owner.call("LIST"):
         for name in names:
             _, received, checksum, *_ = owner.call(f"STATUS {name}")
             owner.call(f"DELETE {name} {received} {checksum}")
+    del owner  # The next load needs every connection.
+    many_rigs_with_the_widest_frames()
+    rigs_that_scan_their_electrodes()
+    [owner] = connect_all(1)
     wait_until_cleared(1800)
-    assert connect().call("USAGE") == ["0", "0", "0"]
+    assert int(owner.call("USAGE")[0]) == CONNECTIONS + FLICKERING_RIGS
 
 
 with running_server("--memory", str(BUDGET_MIB)) as server:
