@@ -71,6 +71,8 @@ A request is one line of words. Numbers are decimal, and `crc` is zlib's CRC-32.
 
 A part is the line `GAP start end`, or the line `DATA start end size crc` and then `size` bytes. The parts cover each instant from `from` up to `until`, in order. If `until` is less than `to`, the rest hasn't been uploaded.
 
+If a recording is deleted during a `READ`, the read either completes, or sends some whole parts and ends with `ERR missing` in place of `OK`. A piece that's still arriving gets `ERR missing` too. Both hold even if the name has been taken again, and the connection stays open.
+
 A piece gets `ERR format` exactly when the recording's bytes, with that piece added, aren't the beginning of any good recording, even if it ends inside a number.
 
 To resume after a lost connection or a restart, ask for `STATUS`, compare its `crc` with your own, and send from byte `received`.
@@ -78,6 +80,25 @@ To resume after a lost connection or a restart, ask for `STATUS`, compare its `c
 The server receives 16 pieces of over 64 KiB at a time, first come, first served, so 16 slow senders can hold up the others' large pieces. A rig on a slow link should use pieces of 64 KiB or less.
 
 A request that gets `ERR missing`, `exists`, `offset`, `checksum`, `format`, `partial` or `finished` has changed nothing (src/rejection.stet explains each). The server closes the connection after `ERR syntax`, `denied`, `busy` or `down`. `ERR down` means that the disk is full or failing, or that the server is stopping, and can also end a `READ` early. After that, or no reply, a write may or may not have been saved.
+
+## Deleting, and disk space
+
+An uploader can delete any recording, whether it's open, finished or stuck. A refusal is the first of `ERR missing`, `offset` (the wrong size) and `checksum`. `DELETE` takes a few milliseconds at any size, and after a crash with no reply the recording is either whole or gone.
+
+The server then clears the samples away in the background, and carries on after a restart. All of their space comes back, about 1 GiB at a time, and it has all come back when `USAGE` says that none are `clearing`. slow/deleting.sh measured these with 512 channels and the default budget, on a machine that takes uploads at about 90 MiB a second:
+
+| Deleted | Disk before | Disk after | Time |
+|-|-|-|-|
+| A tenth: one of ten recordings of 1 GiB | 10,545 MiB | 9,460 MiB | 12 s |
+| The other nine | 9,460 MiB | 15 MiB | 88 s |
+| 1 GiB, uploaded and deleted ten times, beside 100 MiB | | 242 MiB | 69 s after the last |
+| 10 GiB, while a rig sends 20 MiB a second | | | 164 s, with the rig at most 0.1 s behind |
+
+Clearing rests for two thirds of the time, to leave room for other work. The recording of a rig that scans its channels is the slowest to clear, at about a quarter of the rate that it went in.
+
+The data folder includes a reserve of up to 350 MB, so that deleting and clearing work when the disk is full. Uploads get `ERR down` until there's room for them as well as the reserve, so deleting only a few MiB may not be enough. On a simulated disk of 3,000 MiB that was full, uploads worked again 5 s after a tenth of it was deleted.
+
+Data that an earlier version saved opens as it is. Once you've deleted a recording, an earlier version can no longer open the data.
 
 ## What's proved
 
@@ -87,8 +108,10 @@ The claims compare the server with the format above, which src/meaning.stet rest
 - **After each piece, the store has just the samples in the whole frames so far,** each once and with its value, channel and instant. Rearranging, finishing and changes to other recordings keep that true.
 - **The size and the checksum that an upload resumes from** are those of all the bytes accepted.
 - **A read gives just what was recorded.** Its samples are exact, and a gap has no instant at which the channel was on, whatever is uploaded later. Each step's parts go on from the last with no hole or overlap, starting at `from` and ending at `until`.
-- **A read stops at `to`, or at the first instant whose frame hasn't all arrived,** and no sooner.
-- **No write alters the samples or gaps that are stored for a complete instant.** A command that's added later has to prove that too.
+- **A read stops at `to`, or at the first instant whose frame hasn't all arrived,** and no sooner, unless its recording is deleted. Its next step then fails, and gives neither samples nor a gap, whoever has the name.
+- **No write alters the samples or gaps that are stored for a complete instant, unless it deletes the whole recording. None brings a deleted recording back,** or parts another from its name. A command that's added later has to prove all that too.
+- **`DELETE` is accepted exactly when the size and checksum agree,** and a refusal changes nothing. Nothing but that request calls the function that deletes.
+- **Deleting a recording and clearing it away change no other,** including a later one of the same name, which starts empty. When clearing reports that it's done, none of the recording's samples are left in the tables.
 - **`FINISH` is accepted exactly when the size and checksum agree, and the bytes are the whole of a good recording.** So after any acknowledged piece, there's still a way to continue and finish. That way may be longer than any disk, if a header promises that many frames.
 - **The analysts' places never come to more than three quarters of the connections,** and one is refused only when they're all taken. That the number of connections is the server's real limit, and that each analyst's connection holds just one place and gives it back, is only tested.
 
@@ -98,8 +121,8 @@ The claims compare the server with the format above, which src/meaning.stet rest
 - They trust the store's tables, and start from an empty store. Data that an earlier version saved isn't checked.
 - They say nothing of a call that panics. That a good piece causes no panic, and passes the checks below, is only tested.
 
-**Checked on every write,** which is refused otherwise: progress is never taken back; each byte received is either decoded or saved with its cut frame or header; frames that wait to be rearranged are saved only for new instants, and never edited; a block never changes; one write saves at most 8,192 blocks; and as many bytes of samples are stored as were decoded.
+**Checked on every write,** which is refused otherwise: progress is never taken back, except by a deletion that has the recording's size and checksum; each byte received is either decoded or saved with its cut frame or header; frames that wait to be rearranged are saved only for new instants, and never edited; a block never changes, and stays until its recording is deleted; a deletion is remembered until its samples are cleared away; one write saves at most 8,192 blocks; and as many bytes of samples are stored as were decoded, leaving out deleted recordings.
 
-**Only tested:** parsing requests and writing replies, including the loop that sends a read's steps; the Python client; `LIST` and `CHANNELS`; tokens; a recording that an earlier version left stuck; that acknowledged pieces survive crashes, power failures and a bad disk; the sizes of batches, and that rearranging keeps up; and the memory budget, the time limits and the limit on connections.
+**Only tested:** parsing requests and writing replies, including the loop that sends a read's steps; the Python client; `LIST`, `CHANNELS` and `USAGE`; that a piece is tied to its recording before its bytes arrive; tokens; a recording that an earlier version left stuck; that acknowledged pieces and deletions survive crashes, power failures and a bad disk; that clearing ends and gives the space back, even on a full disk; the sizes of batches, and that rearranging keeps up; and the memory budget, the time limits and the limit on connections.
 
-In one trial with the default budget, a 40 GiB recording of 512 channels went in at about 33 MiB a second, and memory peaked at 158 MiB. All uploads share that rate, and pieces under 64 KiB are slower. A rig that scans 4,096 channels a few at a time goes in at about 1.5 MiB a second, and can take three times its size on disk. slow/memory.sh fills the store with 10 GiB and then runs the most awkward uploads on all 64 connections, which peaked at 183 MiB.
+In one trial with the default budget, a 40 GiB recording of 512 channels went in at about 33 MiB a second, and memory peaked at 158 MiB. All uploads share that rate, and pieces under 64 KiB are slower. A rig that scans 4,096 channels a few at a time goes in at about 1.5 MiB a second, and can take three times its size on disk. slow/memory.sh fills the store with 10 GiB and then runs the most awkward uploads on all 64 connections, and again while it's all cleared away, which peaked at 194 MiB.

@@ -1,6 +1,6 @@
 // Why a request was rejected. The client gets "ERR" and the case's name.
 pub type Rejection =
-  | missing   // There's no such recording.
+  | missing   // There's no such recording, or it was deleted during the request.
   | exists    // A recording already has that name.
   | offset    // The server has a different number of bytes than the client thinks.
   | checksum  // The bytes don't match their CRC-32.
