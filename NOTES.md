@@ -17,19 +17,23 @@ None.
 11. A recording is whole or gone. Once I'm told that it's deleted, none of it comes back.
 12. Every part of a read is true of the recording that the read began on. Deleted samples are never reported as a gap.
 13. I never delete more than I've archived: DELETE needs the size and the checksum of all that the server has received.
+14. Renaming changes nothing about a recording but its name.
+15. A recording has exactly one name. After a crash with no reply, that's either the old one or the new.
 
 ## Other rules
 - The format in README.md is the only one, so an uploader converts whatever its rig writes.
-- Every token can read every recording. Any uploader can add to any that's open, or finish it for good, and can delete any.
+- Every token can read every recording. Any uploader can add to any that's open, or finish it for good, and can delete any, or rename any that's finished.
 - A header may promise more frames than any disk holds. Such a recording can be continued, read and deleted, but in practice never finished.
-- A piece or a read is tied to its recording when the server reads its line. If that recording is then deleted, it gets `ERR missing`, even if the name has been taken again.
+- A piece or a read is tied to its recording when the server reads its line. If that recording is then deleted, it gets `ERR missing`, even if the name has been taken again. If it's renamed, the read carries on to its end, and the piece gets `ERR finished`.
+- A piece for a name that no recording had gets `ERR missing`, even if one is renamed to that while the piece arrives.
 - A deleted recording counts as `clearing` until its disk space has been given back.
-- The name of a deleted recording stays on disk, with the number of times that it has been deleted. No request shows it.
+- A name that a deletion or a renaming frees stays on disk, with the number of times that it has been freed. No request shows it.
+- RENAME frees no space, so on a full disk it gets `ERR down`, as an upload does.
 - An instant is served only once its whole frame has arrived. The bytes of a cut frame are saved, and wait for the rest.
 - A recording that stops in the middle of a run stays open, and its complete instants can still be read.
 - A piece with several faults gets the first of `missing`, `finished`, `offset`, `checksum` and `format`.
 - A recording that an earlier version left stuck in a wrong header stays open, and its complete instants can be read. Any next piece gets `ERR format`, even an empty one, and FINISH gets `ERR partial`.
-- A repeated piece gets `ERR offset`, a repeated CREATE `ERR exists` and a repeated DELETE `ERR missing`, but a repeated FINISH gets `OK`.
+- A repeated piece gets `ERR offset`, a repeated CREATE `ERR exists` and a repeated DELETE or RENAME `ERR missing`, but a repeated FINISH gets `OK`.
 - A gap comes as one part. Unbroken samples may come as several, which can be split differently from one read to the next.
 - A channel that was never on reads as one gap.
 - A token that's in both ANALYSTS and UPLOADERS can only read, and counts as an analyst's.
