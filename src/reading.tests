@@ -97,12 +97,21 @@ test "after each piece, every channel reads as it was recorded" (
   expect_reads(state, dish, rig, 0, Int.max_value(), rig.length())
 }
 
-// ## Deleting
+// ## Deleting and renaming
 
-type Step = create(Width) | send(PieceSize) | delete | clear | begin_read(Pick) | read_on
+type Step =
+  | create(Width)
+  | send(PieceSize)
+  | finish
+  | rename(to_first: Bool)
+  | swap_names
+  | delete
+  | clear
+  | begin_read(Pick)
+  | read_on
 
 // What the test knows of a recording. `number` is the step that created it.
-data Known { number: Int, rig: Rig, received: Size = 0 }
+data Known { number: Int, rig: Rig, received: Size = 0, is_finished: Bool = false }
 data Reader { cursor: Cursor, began_on: Known }
 
 // The runs differ from one recording to the next, so that one's samples are wrong for another.
@@ -124,8 +133,21 @@ fn expect_true_of(rig: Rig, channel: Channel, part: Part) {
   }
 }
 
-test "however uploads, reads, deletions and clearing mix, each recording is whole or gone" (
-  steps: [(Bool, Step); 60],
+fn expect_rename(edit state: State, edit known: Map<Name, Known>, from: Name, to: Name) {
+  match known.get(from) {
+    none => expect state.rename(from, to) fails :missing
+    some(live) if not live.is_finished => expect state.rename(from, to) fails :open
+    some(_) if known.has(to) => expect state.rename(from, to) fails :exists
+    some(live) => {
+      change(edit state, draft => draft.rename(from, to))
+      known[to] = live
+      known.swap_remove(from)
+    }
+  }
+}
+
+test "however uploads, reads, renaming, deleting and clearing mix, a recording is whole or gone" (
+  steps: [(Bool, Step); 90],
   block_limit: u8,
 ) {
   limits = Limits { block: block_limit, cleared: 1 }  // Clearing takes one block at a time.
@@ -137,10 +159,22 @@ test "however uploads, reads, deletions and clearing mix, each recording is whol
         change(edit state, draft => draft.create(name, width))
         known[name] = Known { number, rig: numbered_rig(number, width) }
       }
-      :send(size) => if edit known.get(name) is some(live) {
+      :send(size) => if edit known.get(name) is some(live) and not live.is_finished {
         bytes = copy live.rig.stream()[live.received..].first_items(4 * size)
         upload(edit state, state.id_of(name), bytes, limits)
         live.received += bytes.size
+      }
+      :finish => if edit known.get(name) is some(live) and not live.is_finished {
+        (id, whole) = (state.id_of(name), live.rig.stream())
+        upload(edit state, id, whole[live.received..], limits)
+        change(edit state, draft => draft.finish(id, whole.size, crc.crc32(0, whole)))
+        live.received = whole.size
+        live.is_finished = true
+      }
+      :rename(to_first) =>
+        expect_rename(edit state, edit known, name, if to_first { "dish" } else { "dish-1" })
+      :swap_names => for (from, to) in [("dish", "dis"), ("dish-1", "dish"), ("dis", "dish-1")] {
+        expect_rename(edit state, edit known, from, to)
       }
       :delete => if known.swap_remove(name) is some(live) {
         checksum = crc.crc32(0, live.rig.stream()[..live.received])

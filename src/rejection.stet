@@ -7,3 +7,4 @@ pub type Rejection =
   | format    // A run header makes no sense, or is cut and can't be completed so that it does.
   | partial   // The recording can't be finished in the middle of a run.
   | finished  // The recording takes no more pieces.
+  | open      // The recording can't be renamed until it's finished.

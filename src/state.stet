@@ -1,6 +1,6 @@
 // The stored data, and the rules that every change to it has to follow. Every table is on disk, so
 // that memory doesn't grow with the data.
-part state_deleting, state_meaning
+part state_deleting, state_meaning, state_naming
 
 import server/saved_state
 import server/store
@@ -10,8 +10,6 @@ import ./meaning { SampleByte }
 import ./recording { Chunk, Piece, Recording, chunks_fit, chunks_have }
 import ./rejection { Rejection }
 import ./units { Channel, Generation, Id, Instant, Name, Width, max_channels }
-
-const names_per_page = 100
 
 // Each block takes up to 1.5 KB besides its samples, until its change is on disk.
 const max_blocks_per_change = 2 * max_channels
@@ -26,6 +24,9 @@ pub type State {
 
   // A name that isn't here is in its first generation.
   generations: store.Table<Text, Generation, store.OnDisk> = store.Table(),
+
+  // The recordings that have been renamed, by their present names. Any other's name is in its id.
+  renamed: store.Table<Text, Id, store.OnDisk> = store.Table(),
 
   // The deleted recordings that aren't yet cleared away.
   deletions: store.Table<Id, Deletion, store.OnDisk> = store.Table(),
@@ -122,9 +123,6 @@ fn State.lost_bytes(self, before: State) -> Int {
 
   lost
 }
-
-// The id of the recording that has this name, or else of the next one that will.
-pub fn State.id_of(self, name: Name) -> Id { Id.for_name(name, @generations.get(name) else 0) }
 
 pub fn State.recording(self, id: Id) -> Recording {
   @recordings.get(id) else fail Rejection.missing
@@ -510,11 +508,6 @@ fn State.remove_chunks(edit self, id: Id, batch_end: Instant) {
 }
 
 // ## Reading
-
-pub fn State.names_after(self, last: Name?) -> List<Text> {
-  later = @recordings.all().after(last.map(name => Id.just_after(name)))
-  later.limit(names_per_page).keys().map(id => id.name())
-}
 
 pub data Usage { recordings: Size, bytes: Int, clearing: Size }
 

@@ -95,6 +95,49 @@ test "names are listed in order, whatever their generations" (generations: [Gene
   for i, name in names { expect state.names_after(name) == names[i + 1..] }
 }
 
+fn add_finished(edit state: State, name: Name) {
+  state.create(name, 2)
+  state.finish(state.id_of(name), 0, 0)
+}
+
+type Number = Int where 0 <= it < 400
+
+test "each page has the next 100 names, however many are new" (
+  moves: List<(Number, Number, Number)>,
+  last: Number,
+) {
+  var state = State.new(), names = Set<Text>()
+  for number in 100..320 {
+    add_finished(edit state, "{number}")
+    names.add("{number}")
+  }
+
+  for (from, to, count) in moves.first_items(4) {
+    for i in 0..count {
+      if names.has("{to + i}") or not names.has("{from + i}") { continue }
+      state.rename("{from + i}", "{to + i}")
+      names.swap_remove("{from + i}")
+      names.add("{to + i}")
+    }
+  }
+
+  in_order = names.keys().sorted()
+  expect state.names_after(none) == in_order.first_items(100)
+  expect state.names_after("{last}") == in_order.filter(name => name > "{last}").first_items(100)
+}
+
+test "a page is full even if every recording has been renamed" {
+  prefix = each("a", "z")
+  var state = State.new()
+  for number in 100..350 {
+    add_finished(edit state, "m{number}")
+    state.rename("m{number}", "{prefix}{number}")
+  }
+
+  expect state.names_after(none) == List.filled_by(100, i => "{prefix}{100 + i}")
+  expect state.names_after("{prefix}299") == List.filled_by(50, i => "{prefix}{300 + i}")
+}
+
 // The proofs about reading suppose this (`State.finds_batches`).
 test "the next batch is the recording's first that ends after the instant" (
   picks: List<(Pick, Pick, Pick)>,

@@ -40,7 +40,7 @@ pub fn State.delete(edit self, name: Name, size: Size, checksum: u32) {
   @recording(id).check_same_bytes(size, checksum)
   @recordings.remove(id)
   @deletions.insert(id, Deletion { size, checksum })
-  @generations.put(name, (@generations.get(name) else 0) + 1)
+  @free_name(name)
 }
 
 pub fn State.next_deletions(self, most: Size) -> List<Id> { @deletions.all().limit(most).keys() }

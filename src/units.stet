@@ -18,10 +18,11 @@ fn is_name(text: Str) -> Bool {
     and text.bytes.all(c => c is 'a'..='z' | 'A'..='Z' | '0'..='9' | '-' | '_' | '.')
 }
 
-// The number of recordings that had the same name before this one.
+// The number of times that a name has been freed, by deleting or renaming its recording.
 pub type Generation = Int where 0 <= it
 
-// What a recording is stored under. A name may pass to another recording, but an id never does.
+// What a recording is stored under, which is made from the name that it was created with. A name
+// may change, or pass to another recording, but an id never does.
 // The first generation's id is just the name, so the rows that earlier versions saved needn't move.
 // A space sorts before anything that's in a name, so ids are in the order of their names.
 pub type Id = distinct Text

@@ -1,0 +1,41 @@
+// Which recording each name leads to. A recording keeps the id that it was created with, so
+// renaming it takes one small change, which touches none of its rows and disturbs no read.
+part of state
+
+const names_per_page = 100
+
+// The id of the recording that has this name, or else of the next one to be created with it.
+pub fn State.id_of(self, name: Name) -> Id { @renamed.get(name) else @own_id(name) }
+
+// The id that CREATE gives in the name's present generation.
+fn State.own_id(self, name: Name) -> Id { Id.for_name(name, @generations.get(name) else 0) }
+
+pub fn State.rename(edit self, old_name: Name, new_name: Name) {
+  id = @id_of(old_name)
+  if not @recording(id).is_finished { fail Rejection.open }
+  if @recordings.has(@id_of(new_name)) { fail Rejection.exists }
+  @free_name(old_name)
+  @renamed.insert(new_name, id)
+}
+
+// Moves the name on to an id that no recording has had.
+fn State.free_name(edit self, name: Name) {
+  @renamed.remove(name)
+  @generations.put(name, (@generations.get(name) else 0) + 1)
+}
+
+pub fn State.names_after(self, last: Name?) -> List<Text> {
+  new_names = @renamed.all().after(last).limit(names_per_page).keys()
+
+  // A renamed recording's row is still in its first name's place, and has to be passed over.
+  // Stopping where the page ends keeps every page from passing over the same ones.
+  var first_names = List<Text>()
+  for row in @recordings.all().after(last.map(name => Id.just_after(name))) {
+    name = Name(row.key().name())
+    earlier = first_names.size + new_names.partition_point(new_name => new_name < name)
+    if earlier >= names_per_page { break }
+    if row.key() == @own_id(name) { first_names.push(name) }
+  }
+
+  (first_names + new_names).sorted().first_items(names_per_page)
+}
