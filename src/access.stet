@@ -38,6 +38,6 @@ pub fn Role.allows(self, request: Request) -> Bool {
   match request {
     :auth(..) | :status(..) | :list(..) | :usage | :channels(..) | :read(..) =>
       self is not :stranger
-    :create(..) | :piece(..) | :finish(..) | :delete(..) => self is :uploader
+    :create(..) | :piece(..) | :finish(..) | :delete(..) | :rename(..) => self is :uploader
   }
 }

@@ -14,6 +14,7 @@ pub type Request =
   | piece(name: Name, offset: Size, size: PieceSize, checksum: u32)
   | finish(name: Name, size: Size, checksum: u32)
   | delete(name: Name, size: Size, checksum: u32)
+  | rename(old_name: Name, new_name: Name)
   | status(name: Name)
   | list(after: Name?)
   | usage
@@ -34,6 +35,7 @@ pub fn parse(line: [u8]) -> Request? {
       :finish(try Name.of(name), try Size.of(try number(size)), try u32.of(try number(checksum)))
     ["DELETE", name, size, checksum] =>
       :delete(try Name.of(name), try Size.of(try number(size)), try u32.of(try number(checksum)))
+    ["RENAME", old_name, new_name] => :rename(try Name.of(old_name), try Name.of(new_name))
     ["STATUS", name] => :status(try Name.of(name))
     ["LIST"] => :list(none)
     ["LIST", after] => :list(some(try Name.of(after)))

@@ -101,6 +101,10 @@ fn respond(edit connection: listener.Connection, request: Request) {
       save(makes_room: true, state => state.delete(name, size, checksum))
       connection.send("OK\n")
     }
+    :rename(old_name, new_name) => {
+      save(state => state.rename(old_name, new_name))
+      connection.send("OK\n")
+    }
     :status(name) => connection.send(protocol.status_line(saved_recording(name)))
     :list(after) => {
       names = store.read_state(database.state(), state => state.names_after(after))
