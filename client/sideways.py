@@ -82,6 +82,10 @@ class Client:
             size, checksum = size + len(piece), zlib.crc32(piece, checksum)
         self.call(f"DELETE {name} {size} {checksum}")
 
+    def rename(self, old_name, new_name):
+        """Gives a finished recording a name that no recording has."""
+        self.call(f"RENAME {old_name} {new_name}")
+
     def read(self, name, channel, start, end):
         """Yields (start, end, samples) for each complete part. A gap's samples are None. If the
         recording is deleted before the last part is sent, it raises Refused("missing")."""

@@ -102,6 +102,18 @@ def a_read_that_a_deletion_cuts_short():
     assert list(analyst.read("dish", 2, 0, 5)) == PARTS[2]
 
 
+def two_recordings_change_places():
+    client = connect()
+    client.upload("dish-1", 1, io.BytesIO(RECORDING))
+    client.upload("dish-2", 1, io.BytesIO(sideways.run_header(0, 3, [2]) + b"xyz"))
+    assert refusal(lambda: client.rename("dish-1", "dish-2")) == "exists"
+    for names in [("dish-1", "spare"), ("dish-2", "dish-1"), ("spare", "dish-2")]:
+        client.rename(*names)
+    assert refusal(lambda: client.rename("spare", "dish-3")) == "missing"
+    assert list(client.read("dish-1", 2, 0, 5)) == [(0, 3, b"xyz")]
+    assert list(client.read("dish-2", 2, 0, 5)) == PARTS[2]
+
+
 def losing_request(number):
     """A client whose connection breaks just as it sends that request, counting from 1."""
     client, count = connect(), itertools.count(1)
@@ -132,3 +144,4 @@ with running_server():
     an_upload_succeeds_only_if_the_server_has_it_all()
     only_an_exact_copy_deletes_a_recording()
     a_read_that_a_deletion_cuts_short()
+    two_recordings_change_places()
