@@ -27,8 +27,9 @@ data Options is cli.Cli {
 // Clearing erases what has been deleted, so doing that on a schedule too would be wasted work.
 const store_options: saved_state.Options = saved_state.Options { erase_within: forever }
 
-// The server never deletes a recording of its own accord.
+// The server never deletes or renames a recording of its own accord.
 claim never uses state.State.delete except [talk.respond]
+claim never uses state.State.rename except [talk.respond]
 
 fn run_listener(address: net.Address, listener_options: listener.Options, tokens: access.Tokens) {
   with AnalystPlaces = Places(listener_options.effective_max_connections()) {

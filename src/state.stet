@@ -88,14 +88,25 @@ pub State is saved_state.Stored {
 
     tx.guard_rule("as many samples are stored as were decoded", after.lost_bytes(before) == 0)
 
-    // No change, even one that's added later, alters what's stored for a complete instant,
-    // unless the whole recording is gone.
     if not tx.skips_proof {
-      proved require every id: Id { after.extends(id, before) or after.is_gone(id) }
+      proved require if before.has_right_new_names() { after.has_right_new_names() }
 
-      // Nor does any bring a deleted recording back, or part another from its name.
-      proved require every id: Id { after.is_gone(id) or not before.is_gone(id) }
+      // No change, even one that's added later, alters what's stored for a complete instant,
+      // unless the whole recording is gone.
+      proved require if before.has_right_new_names() {
+        every id: Id { after.extends(id, before) or after.is_gone(id) }
+      }
+
+      // Nor does any bring a deleted recording back.
+      proved require if before.has_right_new_names() {
+        every id: Id { after.is_gone(id) or not before.is_gone(id) }
+      }
+
+      // Nor does any leave a recording with no name or with two, or rename one that's open.
       proved require if before.has_right_names() { after.has_right_names() }
+      proved require if before.has_right_new_names() {
+        every name: Name { after.respects_name(name, before) }
+      }
     }
   }
 }

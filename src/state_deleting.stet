@@ -22,7 +22,8 @@ pub fn State.delete(edit self, name: Name, size: Size, checksum: u32) {
     some(_) => succeeds
   }
 
-  claim if fails { identical(self, old self) } else { @is_gone(deleted) }
+  claim if fails { identical(self, old self) }
+  claim if succeeds and (old self).has_right_new_names() { @is_gone(deleted) }
   claim if succeeds { @deletions.row(deleted) is not none }
 
   // No other recording changes, or loses its name.
@@ -31,9 +32,8 @@ pub fn State.delete(edit self, name: Name, size: Size, checksum: u32) {
     other == name or @current_id(other) == (old self).current_id(other)
   }
 
-  // The name is free, and leads to nothing that the next recording could inherit.
   claim if succeeds and (old self).has_right_names() and (old self).is_valid(@current_id(name)) {
-    @progress(@current_id(name)) is none and @has_no_samples(@current_id(name))
+    @is_free(name)
   }
 
   id = @id_of(name)

@@ -23,20 +23,49 @@ spec fn State.is_next_batch(self, id: Id, instant: Instant, found: Instant?) -> 
 
 spec fn State.generation(self, name: Text) -> Generation { @generations.row(name) else 0 }
 
-pub spec fn State.current_id(self, name: Name) -> Id { Id.for_name(name, @generation(name)) }
+pub spec fn State.current_id(self, name: Name) -> Id {
+  @renamed.row(name) else Id.for_name(name, @generation(name))
+}
 
 pub spec fn State.progress(self, id: Id) -> Recording? { @recordings.row(id) }
 
-// The recording has been deleted, and its name has moved on.
-pub spec fn State.is_gone(self, id: Id) -> Bool {
-  @progress(id) is none and id.generation() < @generation(id.name())
+// The name that the id was made from has moved on, so no new recording will get it.
+spec fn State.is_used_up(self, id: Id) -> Bool { id.generation() < @generation(id.name()) }
+
+// The recording has been deleted, for good.
+pub spec fn State.is_gone(self, id: Id) -> Bool { @progress(id) is none and @is_used_up(id) }
+
+// Each recording has exactly one name.
+spec fn State.has_right_names(self) -> Bool {
+  @has_right_new_names()
+    and every id: Id {
+      @progress(id) is none or any name: Name { @current_id(name) == id }
+    }
+    and every name: Name, other: Name { name == other or @current_id(name) != @current_id(other) }
 }
 
-// Each recording is the one that its name leads to.
-spec fn State.has_right_names(self) -> Bool {
-  every name: Name, generation: Generation {
-    @progress(Id.for_name(name, generation)) is none or generation == @generation(name)
+// Each new name leads to a recording of its own. That's true of any data that has never had a
+// renaming, and every change keeps it true.
+spec fn State.has_right_new_names(self) -> Bool {
+  every name: Name {
+    if @renamed.row(name) is some(id) {
+      @progress(id) is not none
+        and @is_used_up(id)
+        and every other: Name { other == name or @renamed.row(other) != some(id) }
+    }
   }
+}
+
+// A recording only loses its name if it's deleted, or if it's finished and none of it changes.
+spec fn State.respects_name(self, name: Name, before: State) -> Bool {
+  id = before.current_id(name)
+  earlier = before.progress(id) else return true
+  @current_id(name) == id or @is_gone(id) or (earlier.is_finished and @has_same_rows(id, before))
+}
+
+// The name leads to nothing that the next recording could inherit.
+spec fn State.is_free(self, name: Name) -> Bool {
+  @progress(@current_id(name)) is none and @has_no_samples(@current_id(name))
 }
 
 // The recording is as it should be after its first `received` bytes, if `whole` is all that it will
@@ -142,7 +171,9 @@ spec fn State.blocks_fit(self, id: Id, width: Width, until: Instant) -> Bool {
 
 // Every name has the id that it had, and only this recording has changed.
 pub spec fn State.differs_only_in(self, id: Id, before: State) -> Bool {
-  identical(@generations, before.generations) and @has_same_others(id, before)
+  identical(@generations, before.generations)
+    and identical(@renamed, before.renamed)
+    and @has_same_others(id, before)
 }
 
 // Every other recording has just the rows that it had.

@@ -11,6 +11,30 @@ pub fn State.id_of(self, name: Name) -> Id { @renamed.get(name) else @own_id(nam
 fn State.own_id(self, name: Name) -> Id { Id.for_name(name, @generations.get(name) else 0) }
 
 pub fn State.rename(edit self, old_name: Name, new_name: Name) {
+  spec moved = (old self).current_id(old_name)
+
+  claim match (old self).progress(moved) {
+    none => fails :missing
+    some(earlier) if not earlier.is_finished => fails :open
+    some(_) if (old self).progress((old self).current_id(new_name)) is not none => fails :exists
+    some(_) => succeeds
+  }
+
+  claim if fails { identical(self, old self) } else { @current_id(new_name) == moved }
+  claim if succeeds
+      and (old self).has_right_names()
+      and (old self).is_valid(@current_id(old_name)) {
+    @is_free(old_name)
+  }
+
+  // Nothing changes but these two names, and no recording is lost or doubled.
+  claim identical(self, State { ..old self, generations: @generations, renamed: @renamed })
+  claim every other: Name {
+    other == old_name or other == new_name or @current_id(other) == (old self).current_id(other)
+  }
+
+  claim if (old self).has_right_names() { @has_right_names() }
+
   id = @id_of(old_name)
   if not @recording(id).is_finished { fail Rejection.open }
   if @recordings.has(@id_of(new_name)) { fail Rejection.exists }

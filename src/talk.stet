@@ -75,6 +75,9 @@ fn respond(edit connection: listener.Connection, request: Request) {
   // Only DELETE deletes, and just what it names.
   claim before State.delete(_, name, size, checksum) { request == :delete(name, size, checksum) }
 
+  // Only RENAME renames, and in the direction that it gives.
+  claim before State.rename(_, old_name, new_name) { request == :rename(old_name, new_name) }
+
   match request {
     :auth(_) => connection.send("OK\n")
     :create(name, width) => {
