@@ -38,7 +38,9 @@ It prints:
 
 After an interruption, call `upload` again to resume. A `Client` makes one request at a time, so use one for each channel that you read side by side.
 
-`client.delete("dish-1", io.BytesIO(recording))` deletes it, given an archived copy that has just the bytes that the server received. A read that a deletion cuts short raises `Refused("missing")`.
+`client.rename("dish-1", "dish-2")` renames the recording.
+
+`client.delete("dish-2", io.BytesIO(recording))` deletes it, given an archived copy that has just the bytes that the server received. A read that a deletion cuts short raises `Refused("missing")`.
 
 ## A recording's bytes
 
@@ -63,6 +65,7 @@ A request is one line of words. Numbers are decimal, and `crc` is zlib's CRC-32.
 | `PIECE name offset size crc`, then `size` bytes (up to 1 MiB) | `OK received`, once it's on disk. `offset` has to be the number of bytes received so far. |
 | `FINISH name size crc`, of the whole recording | `OK`. It then takes no more pieces. |
 | `DELETE name size crc`, as `STATUS` would give them | `OK`, once that's on disk. The name is then free. |
+| `RENAME old new`, of a finished recording | `OK`, once that's on disk. The old name is then free. |
 | `STATUS name` | `OK width received crc instants open`, or `finished` in place of `open`. The `crc` is of all the bytes received, and `instants` counts the complete ones. |
 | `LIST [after]` | `OK`, and the next 100 names |
 | `USAGE` | `OK recordings bytes clearing`: the number of recordings, the sum of their received bytes, and the number of deleted ones that aren't yet cleared away |
@@ -79,7 +82,15 @@ To resume after a lost connection or a restart, ask for `STATUS`, compare its `c
 
 The server receives 16 pieces of over 64 KiB at a time, first come, first served, so 16 slow senders can hold up the others' large pieces. A rig on a slow link should use pieces of 64 KiB or less.
 
-A request that gets `ERR missing`, `exists`, `offset`, `checksum`, `format`, `partial` or `finished` has changed nothing (src/rejection.stet explains each). The server closes the connection after `ERR syntax`, `denied`, `busy` or `down`. `ERR down` means that the disk is full or failing, or that the server is stopping, and can also end a `READ` early. After that, or no reply, a write may or may not have been saved.
+A request that gets `ERR missing`, `exists`, `offset`, `checksum`, `format`, `partial`, `finished` or `open` has changed nothing (src/rejection.stet explains each). The server closes the connection after `ERR syntax`, `denied`, `busy` or `down`. `ERR down` means that the disk is full or failing, or that the server is stopping, and can also end a `READ` early. After that, or no reply, a write may or may not have been saved.
+
+## Renaming
+
+An uploader can rename a finished recording any number of times, even one that an earlier version saved. A refusal is the first of `ERR missing` (no recording is named `old`), `open` (it isn't finished) and `exists` (a recording is named `new`, even if it's the same one). To swap two names, go by way of a third.
+
+No samples move, so the size makes no difference: slow/renaming.sh renamed 1 GiB in 2 ms, and 4 KiB was written. A `READ` that's under way carries on with the recording that it began on. After a crash with no reply, the recording has either its old name or its new one, and `STATUS` tells you which.
+
+`LIST` has to pass over the first names of renamed recordings. Its slowest page took 0.1 s with 50,000 empty ones, and 0.3 s with 1,000 that each had 4,096 channels.
 
 ## Deleting, and disk space
 
@@ -98,7 +109,7 @@ Clearing rests for two thirds of the time, to leave room for other work. The rec
 
 The data folder includes a reserve of up to 350 MB, so that deleting and clearing work when the disk is full. Uploads get `ERR down` until there's room for them as well as the reserve, so deleting only a few MiB may not be enough. On a simulated disk of 3,000 MiB that was full, uploads worked again 5 s after a tenth of it was deleted.
 
-Data that an earlier version saved opens as it is. Once you've deleted a recording, an earlier version can no longer open the data.
+Data that an earlier version saved opens as it is. Once you've used `DELETE` or `RENAME`, a version from before that request can no longer open the data.
 
 ## What's proved
 
@@ -109,7 +120,9 @@ The claims compare the server with the format above, which src/meaning.stet rest
 - **The size and the checksum that an upload resumes from** are those of all the bytes accepted.
 - **A read gives just what was recorded.** Its samples are exact, and a gap has no instant at which the channel was on, whatever is uploaded later. Each step's parts go on from the last with no hole or overlap, starting at `from` and ending at `until`.
 - **A read stops at `to`, or at the first instant whose frame hasn't all arrived,** and no sooner, unless its recording is deleted. Its next step then fails, and gives neither samples nor a gap, whoever has the name.
-- **No write alters the samples or gaps that are stored for a complete instant, unless it deletes the whole recording. None brings a deleted recording back,** or parts another from its name. A command that's added later has to prove all that too.
+- **No write alters the samples or gaps that are stored for a complete instant, unless it deletes the whole recording. None brings a deleted recording back.** A command that's added later has to prove all that too.
+- **After every write, each recording has exactly one name.** Its name only changes if it's finished, and then nothing else about it does. That covers later commands too.
+- **`RENAME` is accepted exactly when `old` is finished and `new` is free,** and otherwise gives the first reason and changes nothing. The new name then leads to the same recording, the old one is free, and no other name changes. Nothing but that request calls the function that renames.
 - **`DELETE` is accepted exactly when the size and checksum agree,** and a refusal changes nothing. Nothing but that request calls the function that deletes.
 - **Deleting a recording and clearing it away change no other,** including a later one of the same name, which starts empty. When clearing reports that it's done, none of the recording's samples are left in the tables.
 - **`FINISH` is accepted exactly when the size and checksum agree, and the bytes are the whole of a good recording.** So after any acknowledged piece, there's still a way to continue and finish. That way may be longer than any disk, if a header promises that many frames.
@@ -123,6 +136,6 @@ The claims compare the server with the format above, which src/meaning.stet rest
 
 **Checked on every write,** which is refused otherwise: progress is never taken back, except by a deletion that has the recording's size and checksum; each byte received is either decoded or saved with its cut frame or header; frames that wait to be rearranged are saved only for new instants, and never edited; a block never changes, and stays until its recording is deleted; a deletion is remembered until its samples are cleared away; one write saves at most 8,192 blocks; and as many bytes of samples are stored as were decoded, leaving out deleted recordings.
 
-**Only tested:** parsing requests and writing replies, including the loop that sends a read's steps; the Python client; `LIST`, `CHANNELS` and `USAGE`; that a piece is tied to its recording before its bytes arrive; tokens; a recording that an earlier version left stuck; that acknowledged pieces and deletions survive crashes, power failures and a bad disk; that clearing ends and gives the space back, even on a full disk; the sizes of batches, and that rearranging keeps up; and the memory budget, the time limits and the limit on connections.
+**Only tested:** parsing requests and writing replies, including the loop that sends a read's steps; the Python client; `LIST`, `CHANNELS` and `USAGE`; that a piece is tied to its recording before its bytes arrive; tokens; a recording that an earlier version left stuck; that acknowledged pieces, deletions and renamings survive crashes, power failures and a bad disk, and that none is left half done; the time and disk that renaming takes; that clearing ends and gives the space back, even on a full disk; the sizes of batches, and that rearranging keeps up; and the memory budget, the time limits and the limit on connections.
 
 In one trial with the default budget, a 40 GiB recording of 512 channels went in at about 33 MiB a second, and memory peaked at 158 MiB. All uploads share that rate, and pieces under 64 KiB are slower. A rig that scans 4,096 channels a few at a time goes in at about 1.5 MiB a second, and can take three times its size on disk. slow/memory.sh fills the store with 10 GiB and then runs the most awkward uploads on all 64 connections, and again while it's all cleared away, which peaked at 194 MiB.
