@@ -113,15 +113,15 @@ Data that an earlier version saved opens as it is. Once you've used `DELETE` or 
 
 ## What's proved
 
-The claims compare the server with the format above, which src/meaning.stet restates without using the server's code.
+The claims compare the server with the format above, which src/meaning.stet restates without using the server's code. Here "accepted" means that no rule refuses the request. It can still get `ERR denied`, `busy` or `down`, or lose its connection.
 
-- **A good piece is accepted, and no other is,** wherever it's cut. A good one has the right offset and checksum, is for an open recording, and leaves a way to end that recording well. A piece that only fails that last test gets `ERR format`. A refused piece changes nothing.
+- **A good piece is accepted, and no other is,** wherever it's cut. A good one has the right offset and checksum, is for an open recording, and leaves a way to end that recording well. If only the last of those is wrong, it gets `ERR format`. A refused piece changes nothing.
 - **After each piece, the store has just the samples in the whole frames so far,** each once and with its value, channel and instant. Rearranging, finishing and changes to other recordings keep that true.
 - **The size and the checksum that an upload resumes from** are those of all the bytes accepted.
-- **A read gives just what was recorded.** Its samples are exact, and a gap has no instant at which the channel was on, whatever is uploaded later. Each step's parts go on from the last with no hole or overlap, starting at `from` and ending at `until`.
-- **A read stops at `to`, or at the first instant whose frame hasn't all arrived,** and no sooner, unless its recording is deleted. Its next step then fails, and gives neither samples nor a gap, whoever has the name.
+- **A read gives just what was recorded.** Its samples are exact, and a gap has no instant at which the channel was on, whatever is uploaded later. Its parts run from `from` to `until`, with no hole or overlap.
+- **A read stops at `to`, or at the first instant whose frame hasn't all arrived,** and no sooner. If its recording is deleted first, it fails and gives no more samples or gaps, even if the name has been taken again.
 - **No write alters the samples or gaps that are stored for a complete instant, unless it deletes the whole recording. None brings a deleted recording back.** A command that's added later has to prove all that too.
-- **After every write, each recording has exactly one name.** Its name only changes if it's finished, and then nothing else about it does. That covers later commands too.
+- **After every write, each recording has exactly one name.** Its name only changes if it's finished, and then nothing else about it does. A command that's added later has to prove that too.
 - **`RENAME` is accepted exactly when `old` is finished and `new` is free,** and otherwise gives the first reason and changes nothing. The new name then leads to the same recording, the old one is free, and no other name changes. Nothing but that request calls the function that renames.
 - **`DELETE` is accepted exactly when the size and checksum agree,** and a refusal changes nothing. Nothing but that request calls the function that deletes.
 - **Deleting a recording and clearing it away change no other,** including a later one of the same name, which starts empty. When clearing reports that it's done, none of the recording's samples are left in the tables.
@@ -129,13 +129,16 @@ The claims compare the server with the format above, which src/meaning.stet rest
 - **The analysts' places never come to more than three quarters of the connections,** and one is refused only when they're all taken. That the number of connections is the server's real limit, and that each analyst's connection holds just one place and gives it back, is only tested.
 
 **Where the proofs stop:**
-- They're about the functions that a request calls, and not the bytes on the connection.
+- They're about the functions that a request calls, and not the bytes on the connection. That a request passes on the name and the numbers that you gave is proved for `DELETE` and `RENAME`, and only tested for the rest.
+- They're about what the server received, and not who sent it. If a name is deleted and taken again, the first rig's next piece goes into the new recording if it fits there.
 - Those on a read's parts suppose that one lookup, `State.batch_end_after`, finds the next batch of blocks. That's only tested.
-- They trust the store's tables, and start from an empty store. Data that an earlier version saved isn't checked.
-- They say nothing of a call that panics. That a good piece causes no panic, and passes the checks below, is only tested.
+- They trust the store's tables, and start from an empty store. They don't cover damaged files, or data that an earlier version saved.
+- They say nothing of a call that panics or runs out of memory. That a good piece does neither, and passes the checks below, is only tested.
+
+**Two known bugs lie outside the proofs,** and REVIEWS.md describes them. Deleting a recording whose files are damaged stops the server, and it stops again at every restart. Once the store is large, a good piece can have its connection reset for lack of memory, which a larger `--memory` avoided in a trial.
 
 **Checked on every write,** which is refused otherwise: progress is never taken back, except by a deletion that has the recording's size and checksum; each byte received is either decoded or saved with its cut frame or header; frames that wait to be rearranged are saved only for new instants, and never edited; a block never changes, and stays until its recording is deleted; a deletion is remembered until its samples are cleared away; one write saves at most 8,192 blocks; and as many bytes of samples are stored as were decoded, leaving out deleted recordings.
 
-**Only tested:** parsing requests and writing replies, including the loop that sends a read's steps; the Python client; `LIST`, `CHANNELS` and `USAGE`; that a piece is tied to its recording before its bytes arrive; tokens; a recording that an earlier version left stuck; that acknowledged pieces, deletions and renamings survive crashes, power failures and a bad disk, and that none is left half done; the time and disk that renaming takes; that clearing ends and gives the space back, even on a full disk; the sizes of batches, and that rearranging keeps up; and the memory budget, the time limits and the limit on connections.
+**Only tested:** parsing requests and writing replies, including the loop that sends a read's steps; the Python client; `LIST`, `CHANNELS` and `USAGE`; that a piece is tied to its recording before its bytes arrive; tokens; a recording that an earlier version left stuck; that acknowledged pieces, deletions and renamings survive crashes, power failures and failed writes, and that none is left half done; the time and disk that renaming takes; that clearing ends and gives the space back, even on a full disk; the sizes of batches, and that rearranging keeps up; and the memory budget, the time limits and the limit on connections.
 
 In one trial with the default budget, a 40 GiB recording of 512 channels went in at about 33 MiB a second, and memory peaked at 158 MiB. All uploads share that rate, and pieces under 64 KiB are slower. A rig that scans 4,096 channels a few at a time goes in at about 1.5 MiB a second, and can take three times its size on disk. slow/memory.sh fills the store with 10 GiB and then runs the most awkward uploads on all 64 connections, and again while it's all cleared away, which peaked at 194 MiB. On a machine about half as fast, a piece in that last stage got `ERR busy`, which ends the script.
