@@ -6,11 +6,14 @@ it goes through a relay that does so after five seconds. slow/waiting.sh passes 
 straight to the server and wait in earnest."""
 import contextlib
 import io
+import itertools
 import os
 import random
 import select
+import signal
 import socket
 import socketserver
+import subprocess
 import sys
 import threading
 import time
@@ -24,7 +27,12 @@ PAUSE = 630 if IS_REAL else 7
 MIB = 1 << 20
 
 
-class Relay(socketserver.BaseRequestHandler):
+class Relay(socketserver.ThreadingTCPServer):
+    daemon_threads = True
+    request_queue_size = 64
+
+
+class Relayed(socketserver.BaseRequestHandler):
     def handle(self):
         rig, server = self.request, socket.create_connection(("127.0.0.1", os.environ["PORT"]))
         is_idle = True  # The server spoke last.
@@ -36,8 +44,12 @@ class Relay(socketserver.BaseRequestHandler):
                 (rig if is_idle else server).sendall(data)
 
 
+def rig_address():
+    return ("127.0.0.1", int(os.environ["PORT"])) if IS_REAL else relay.server_address
+
+
 def connect_rig():
-    return connect() if IS_REAL else sideways.Client(*relay.server_address, TOKEN)
+    return sideways.Client(*rig_address(), TOKEN)
 
 
 def progress(name):
@@ -54,7 +66,7 @@ def hundred_runs(first):
     return b"".join(header + run for header, run in zip(headers, frames)), column
 
 
-def upload_from_pipe(name, write, buffering=-1):
+def upload_from_pipe(client, name, write, buffering=-1):
     output, input = os.pipe()
 
     def rig():
@@ -63,7 +75,7 @@ def upload_from_pipe(name, write, buffering=-1):
 
     with ThreadPoolExecutor(1) as pool, open(output, "rb", buffering) as pipe:
         writing = pool.submit(rig)
-        connect_rig().upload(name, 2, pipe)
+        client.upload(name, 2, pipe)
     writing.result()
 
 
@@ -75,7 +87,7 @@ def upload_with_pause(name, pause, size):
         pause(pipe)
         pipe.write(after)
 
-    upload_from_pipe(name, write)
+    upload_from_pipe(connect_rig(), name, write)
     assert progress(name) == (size, 83_000, "finished")
     parts = list(connect().read(name, 0, 0, 83_000))
     assert [part for part in parts if part[2] is None] == [(10_000, 73_000, None)]
@@ -95,7 +107,7 @@ def a_rig_that_goes_silent():
 def expect_progress(name, expected):
     """In the gate, other scripts compete for the machine, so the server may not be keeping up."""
     deadline = time.monotonic() + (0 if IS_REAL else 30)
-    while progress(name) != expected:
+    while refusal(lambda: progress(name)) or progress(name) != expected:
         assert time.monotonic() < deadline, (name, progress(name), expected)
         time.sleep(0.1)
 
@@ -129,13 +141,84 @@ def a_slow_file_is_resumed_and_deleted():
     assert refusal(lambda: progress("slow")) == "missing"
 
 
-CASES = [a_rig_that_goes_silent, a_rig_that_writes_its_pause, a_slow_file_is_resumed_and_deleted]
+class StallingFile(io.BytesIO):
+    def __init__(self, data, stall_at):
+        super().__init__(data)
+        self.stall_at = stall_at
 
-with running_server(), socketserver.ThreadingTCPServer(("127.0.0.1", 0), Relay) as relay:
-    relay.daemon_threads = True
+    def read(self, size):
+        if self.stall_at in range(self.tell(), self.tell() + size):
+            self.stall_at = None
+            time.sleep(PAUSE)
+        return super().read(size)
+
+
+def a_source_that_stalls_anywhere(kind, place):
+    """Whatever the source, however much the server has, and wherever the source stalls, one call
+    does the job. While a pipe stalls, the server has all that was written to it."""
+    name = f"{kind}-{place}"
+    draw = random.Random(name)
+    samples = draw.randbytes(2 * draw.choice([1, 5_000, MIB]))
+    recording = sideways.run_header(0, len(samples) // 2, [3]) + samples
+    sent = draw.choice([0, draw.randrange(len(recording)), len(recording)])
+    stall_at = [0, sent // 2, sent, len(recording), draw.randrange(len(recording))][min(place, 4)]
+
+    client = connect_rig()
+    client.call(f"CREATE {name} 2")
+    for offset in range(0, sent, MIB):
+        client.send_piece(name, offset, recording[offset:min(sent, offset + MIB)])
+
+    def write(pipe):
+        pipe.write(recording[:stall_at])
+        time.sleep(2)
+        received = max(sent, stall_at)
+        expect_progress(name, (received, max(received - 20, 0) // 2, "open"))
+        time.sleep(PAUSE)
+        pipe.write(recording[stall_at:])
+
+    if kind == "file":
+        client.upload(name, 2, StallingFile(recording, stall_at), draw.choice([4_097, MIB]))
+    else:
+        upload_from_pipe(client, name, write, buffering=0 if kind == "raw" else -1)
+    assert progress(name) == (len(recording), len(samples) // 2, "finished")
+    assert b"".join(part[2] for part in connect().read(name, 3, 0, MIB)) == samples
+
+    client.delete(name, StallingFile(recording, stall_at))
+    assert refusal(lambda: progress(name)) == "missing"
+
+
+def a_pipeline_that_is_suspended():
+    """Ctrl-Z pauses the client as well as the rig."""
+    host, port = rig_address()
+    script = f"""
+import sys, sideways
+sideways.Client("{host}", {port}, "{TOKEN}").upload("suspended", 2, sys.stdin.buffer)"""
+    folder = os.path.dirname(sideways.__file__)
+    with subprocess.Popen([sys.executable, "-c", script], cwd=folder, stdin=subprocess.PIPE) as job:
+        job.stdin.write(sideways.run_header(0, 2, [0]) + b"ab")
+        job.stdin.flush()
+        time.sleep(3)
+        expect_progress("suspended", (22, 1, "open"))
+        job.send_signal(signal.SIGSTOP)
+        time.sleep(PAUSE)
+        job.stdin.write(b"cd")
+        job.stdin.close()
+        job.send_signal(signal.SIGCONT)
+    assert progress("suspended") == (24, 2, "finished")
+
+
+CASES = [
+    (a_rig_that_goes_silent,),
+    (a_rig_that_writes_its_pause,),
+    (a_slow_file_is_resumed_and_deleted,),
+    (a_pipeline_that_is_suspended,),
+    *itertools.product([a_source_that_stalls_anywhere], ["file", "buffered", "raw"], range(6)),
+]
+
+with running_server(), Relay(("127.0.0.1", 0), Relayed) as relay:
     threading.Thread(target=relay.serve_forever, daemon=True).start()
     with ThreadPoolExecutor(len(CASES)) as pool:
-        failures = [future.exception() for future in [pool.submit(case) for case in CASES]]
-    for case, failure in zip(CASES, failures):
-        print(f"{case.__name__}: {failure or 'passed'!r}")
+        failures = [future.exception() for future in [pool.submit(*case) for case in CASES]]
+    for (case, *arguments), failure in zip(CASES, failures):
+        print(case.__name__, *arguments, repr(failure) if failure else "passed")
     assert not any(failures)
