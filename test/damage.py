@@ -1,0 +1,162 @@
+#!/usr/bin/env python3
+"""Flips bits of the samples on disk, and checks what the server does with the rest.
+
+slow/damage.sh passes the path of the last build that exited when it met damage, to make a folder
+that's already in that state. Only then are the waits as long as the ones that were asked for."""
+import io
+import pathlib
+import random
+import shutil
+import sys
+import time
+
+from support.harness import connect, refusal, running_server, sideways
+
+EARLIER_PROGRAM = sys.argv[1] if len(sys.argv) > 1 else None
+MIB = 1 << 20
+FOREVER = (1 << 63) - 1
+SHORT = sideways.run_header(0, 3, [2]) + b"xyz"
+
+
+class Recording:
+    """One run of random samples, with width 2."""
+
+    def __init__(self, name, channels, size):
+        self.name, self.channels = name, channels
+        draw = random.Random(name)
+        self.frames = b"".join(draw.randbytes(min(MIB, size - at)) for at in range(0, size, MIB))
+        self.header = sideways.run_header(0, size // 2 // channels, range(channels))
+
+    def file(self):
+        return io.BytesIO(self.header + self.frames)
+
+    def upload_and_leave_open(self):
+        rig, file, offset = connect(), self.file(), 0
+        rig.call(f"CREATE {self.name} 2")
+        while piece := file.read(MIB):
+            offset = rig.send_piece(self.name, offset, piece)
+
+    def samples(self, channel):
+        return memoryview(self.frames).cast("H")[channel::self.channels].tobytes()
+
+    def read(self, channel):
+        """Returns the error that ended the read, if any. What came before it has to be exact."""
+        parts = []
+        ending = refusal(lambda: parts.extend(connect().read(self.name, channel, 0, FOREVER)))
+        assert all(samples is not None for _, _, samples in parts), "it gave a gap"
+        found, expected = b"".join(part[2] for part in parts), self.samples(channel)
+        assert expected.startswith(found) if ending else found == expected
+        return ending
+
+
+def tables():
+    return list(pathlib.Path("data/store").glob("*.table"))
+
+
+def flip_a_bit(samples):
+    """Returns the files that had those bytes."""
+    damaged = []
+    for path in tables():
+        contents = path.read_bytes()
+        if samples in contents:
+            path.write_bytes(contents.replace(samples, bytes([samples[0] ^ 1]) + samples[1:]))
+            damaged.append(path)
+    return damaged
+
+
+def expect_to_stay_up(server, seconds):
+    time.sleep(seconds if EARLIER_PROGRAM else 1)
+    assert server.poll() is None, f"the server exited with {server.returncode}"
+
+
+def delete_a_damaged_recording(program=None):
+    bad = Recording("bad", 1, 64 * MIB)
+    with running_server(program=program) as server:
+        connect().upload("bad", 2, bad.file())
+        connect().upload("good", 1, io.BytesIO(SHORT))
+        server.terminate()
+        server.wait()
+    assert flip_a_bit(bad.frames[10 * MIB:][:32])
+
+    with running_server(program=program) as server:
+        assert bad.read(0) == "down"
+        connect().delete("bad", bad.file())
+        if program:
+            assert server.wait(10) == 101
+        else:
+            expect_only_good(server)
+    for _ in range(3):
+        with running_server() as server:
+            expect_only_good(server)
+
+    with running_server():
+        connect().upload("bad", 2, bad.file())
+        assert bad.read(0) is None
+
+
+def expect_only_good(server):
+    expect_to_stay_up(server, 10)
+    owner = connect()
+    assert refusal(lambda: owner.call("STATUS bad")) == "missing"
+    assert owner.call("LIST") == ["good"]
+    assert list(owner.read("good", 2, 0, 3)) == [(0, 3, b"xyz")]
+    assert owner.call("USAGE") == ["1", "23", "1"]
+
+
+def a_folder_that_stopped_the_earlier_version():
+    if EARLIER_PROGRAM:
+        delete_a_damaged_recording(EARLIER_PROGRAM)
+
+
+def wait_for_usage(expected):
+    deadline = time.monotonic() + (240 if EARLIER_PROGRAM else 90)
+    while (usage := " ".join(connect().call("USAGE"))) != expected:
+        assert time.monotonic() < deadline, f"USAGE still gives {usage}"
+        time.sleep(0.2)
+
+
+def disk_mib():
+    return sum(path.stat().st_size for path in tables()) // MIB
+
+
+def delete_others_beside_a_damaged_recording():
+    a, b, c = (Recording(name, 512, 200 * MIB) for name in "abc")
+    with running_server():
+        for recording in [a, b, c]:
+            recording.upload_and_leave_open()
+    shutil.copytree("data", "copy")
+    [damaged] = flip_a_bit(b.samples(300)[6 * 2048 + 64:][:32])
+
+    with running_server() as server:
+        connect().delete("a", a.file())
+        d = Recording("d", 512, 500 * MIB)
+        d.upload_and_leave_open()
+        for recording in [c, d]:
+            connect().delete(recording.name, recording.file())
+
+        wait_for_usage("1 209716242 1")  # The end of `a` shares a file with the damage.
+        assert (b.read(7), b.read(300)) == (None, "down")
+        connect().delete("b", b.file())
+        expect_to_stay_up(server, 60)
+        assert connect().call("USAGE") == ["0", "0", "2"]
+    assert disk_mib() < 350
+
+    # These are README.md's two ways to restore.
+    shutil.copy(pathlib.Path("copy/store", damaged.name), damaged)
+    with running_server():
+        wait_for_usage("0 0 0")
+    assert disk_mib() < 10
+
+    shutil.rmtree("data")
+    shutil.move("copy", "data")
+    with running_server():
+        assert not any(b.read(channel) for channel in range(512))
+
+
+for case in [
+    delete_a_damaged_recording,
+    a_folder_that_stopped_the_earlier_version,
+    delete_others_beside_a_damaged_recording,
+]:
+    case()
+    shutil.rmtree("data", ignore_errors=True)
