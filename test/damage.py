@@ -4,6 +4,7 @@
 slow/damage.sh passes the path of the last build that exited when it met damage, to make a folder
 that's already in that state. Only then are the waits as long as the ones that were asked for."""
 import io
+import itertools
 import pathlib
 import random
 import shutil
@@ -153,7 +154,50 @@ def delete_others_beside_a_damaged_recording():
         assert not any(b.read(channel) for channel in range(512))
 
 
+def damage_anywhere():
+    """Whichever samples are damaged, and whatever is asked in whatever order, a request gets its
+    right answer or ERR down, and the server stays up."""
+    finished, waiting = Recording("finished", 4, MIB), Recording("waiting", 512, 3 * MIB)
+    last = Recording("last", 512, 9 * MIB)  # This pushes the others out of the store's log.
+    with running_server():
+        connect().upload(finished.name, 2, finished.file())
+        for recording in [waiting, last]:
+            recording.upload_and_leave_open()
+    shutil.move("data", "healthy")
+
+    def read(recording):
+        return {recording.read(channel) for channel in [0, 3]} - {None}
+
+    def finish(recording):
+        return {refusal(lambda: connect().upload(recording.name, 2, recording.file()))} - {None}
+
+    def delete(recording):
+        return {refusal(lambda: connect().delete(recording.name, recording.file()))} - {None}
+
+    for seed in range(12):
+        draw = random.Random(seed)
+        shutil.copytree("healthy", "data")
+        # Those of `waiting` haven't been rearranged yet.
+        samples = [finished.samples(3), waiting.frames, last.samples(3)[:8_000]][seed % 3]
+        assert any(flip_a_bit(samples[draw.randrange(len(samples) - 32):][:32]) for _ in range(9))
+
+        requests = list(itertools.product([read, finish, delete], [finished, waiting, last]))
+        draw.shuffle(requests)
+        deleted = []
+        for some in [requests[:5], requests[5:]]:
+            with running_server() as server:
+                for request, recording in some:
+                    if recording not in deleted:
+                        errors = request(recording)
+                        assert errors <= {"down"}, (seed, errors)
+                        if request is delete and not errors:
+                            deleted.append(recording)
+                expect_to_stay_up(server, 1)
+        shutil.rmtree("data")
+
+
 for case in [
+    damage_anywhere,
     delete_a_damaged_recording,
     a_folder_that_stopped_the_earlier_version,
     delete_others_beside_a_damaged_recording,
