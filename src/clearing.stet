@@ -1,8 +1,8 @@
 // Clears deleted recordings away in the background, and gives their disk space back. What's left to
 // do is all in the store, so it carries on after a restart.
 import tasks
-import server/rules
 import server/store
+import ./changes
 import ./state { State, database }
 
 // Space comes back at the end of each round, so a huge recording's comes about 1 GiB at a time.
@@ -41,11 +41,7 @@ fn run_round() {
 // Rests for twice as long as the change took, so that uploads and reads get most of the time.
 fn save_and_rest<T: Copy + Owned>(apply: fn(edit State) -> T) -> T {
   began = Clock.monotonic()
-  outcome = database.change(rules.no_caller(), (state, tx) => {
-    tx.allow_when_full()
-    apply(edit state)
-  })
-
+  outcome = changes.save(makes_room: true, apply)
   _ = tasks.sleep((Clock.monotonic() - began) * 2)
   outcome
 }

@@ -10,6 +10,7 @@ import server/listener
 import server/saved_state
 import server/saved_state_disk
 import ./access
+import ./changes
 import ./clearing
 import ./places { AnalystPlaces, Places }
 import ./state { database }
@@ -30,6 +31,9 @@ const store_options: saved_state.Options = saved_state.Options { erase_within: f
 // The server never deletes or renames a recording of its own accord.
 claim never uses state.State.delete except [talk.respond]
 claim never uses state.State.rename except [talk.respond]
+
+// Any other change would end its connection, or the server, if it met a damaged row.
+claim never uses saved_state.Database.change except [changes.save]
 
 fn run_listener(address: net.Address, listener_options: listener.Options, tokens: access.Tokens) {
   with AnalystPlaces = Places(listener_options.effective_max_connections()) {

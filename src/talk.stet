@@ -4,10 +4,10 @@ import error
 import net
 import tasks
 import server/listener
-import server/rules
 import server/slots
 import server/store
 import ./access { Role, Tokens }
+import ./changes
 import ./places { AnalystPlaces, Place }
 import ./protocol { Request }
 import ./reading { Cursor }
@@ -140,17 +140,13 @@ fn with_room_for<E>(size: Int, receive: fn() -> Size fails E) -> Size {
     else fail listener.EndReason.full
 }
 
-// Makes one change, and waits until it's on disk. If `apply` fails, its edits are discarded.
-// A change that `makes_room` is allowed even when the disk is full.
+// Waits for its turn to call `changes.save`.
 fn save<T: Copy + Owned>(
   makes_room: Bool = false,
   apply: fn(edit State) -> T fails Rejection,
 ) -> T {
   slots.run_when_free("changes", () => max_changes, max_wait_for_change, () => {
-    database.change(rules.no_caller(), (state, tx) => {
-      if makes_room { tx.allow_when_full() }
-      apply(edit state)
-    })
+    changes.save(makes_room, apply)
   }) else fail listener.EndReason.full
 }
 
