@@ -1,18 +1,27 @@
 // Clears deleted recordings away in the background, and gives their disk space back. What's left to
 // do is all in the store, so it carries on after a restart.
+//
+// Once the store has to rewrite a file that's damaged, it gives no more space back at all. So a
+// recording whose blocks are near any damage is passed over, until a restart may have mended that.
+import error
 import tasks
 import server/store
 import ./changes
 import ./state { State, database }
+import ./units { Id }
 
 // Space comes back at the end of each round, so a huge recording's comes about 1 GiB at a time.
 const changes_per_round = 256
 
 const retry_delay = 1s
 
+// What's known of the deleted recordings: those with no damage within reach, and those with some.
+type Survey { sound: List<Id> = [], passed_over: Set<Id> = Set() }
+
 pub fn run() {
+  var survey = Survey {}
   while not tasks.is_canceled() {
-    run_round() catch e {
+    run_round(edit survey) catch e {
       if tasks.is_canceled() { return }
       Log.line("clearing failed, and will be tried again: {e}")
       _ = tasks.sleep(retry_delay)
@@ -20,16 +29,25 @@ pub fn run() {
   }
 }
 
-fn run_round() {
-  news = database.watch(state => not state.next_deletions(1).is_empty())
+fn run_round(edit survey: Survey) {
+  news = database.watch(state => not state.next_deletions(1, survey.passed_over).is_empty())
   if not news.key.wait_until(() => news.is_due()) { return }
 
-  ids = store.read_state(database.state(), state => state.next_deletions(changes_per_round))
-  var cleared = 0
+  var ids = read(state => state.next_deletions(changes_per_round, survey.passed_over))
+  var cleared = 0, has_changed = false
   for _ in 0..changes_per_round {
-    id = ids.get(cleared) else break
-    if save_and_rest(state => state.clear_some(id)) { cleared += 1 }
+    id = copy ids.get(cleared) else break
+    {
+      if not survey.sound.has(id) { survey.sound = read_around(id, ids[cleared..]) }
+      if save_and_rest(state => state.clear_some(id)) { cleared += 1 }
+      has_changed = true
+    } catch error.Error { cause: :damaged, .. } {
+      Log.line("a deleted recording can't be cleared away, because of damage in it or near it")
+      survey.passed_over.add(ids.remove(cleared))
+    }
   }
+
+  if not has_changed { return }
 
   // Left to itself, the store keeps removed rows until they're a large share of its files.
   database.erase_removed_data()
@@ -37,6 +55,19 @@ fn run_round() {
     for id in ids[..cleared] { state.forget(id) }
   })
 }
+
+// Reads all of the recording's blocks and those within reach, and fails if any is damaged. Returns
+// those of `ids` that this has covered, since many small recordings may lie together.
+fn read_around(id: Id, ids: [Id]) -> List<Id> {
+  var key = read(state => state.first_block(id)) else return [id]
+  _ = read(state => state.read_before(key))
+  while key.0 == id { key = read(state => state.read_after(key)) else return ids }
+
+  _ = read(state => state.read_after(key))
+  ids.filter(other => other < key.0)
+}
+
+fn read<T: Copy + Owned>(f: fn(State) -> T) -> T { store.read_state(database.state(), f) }
 
 // Rests for twice as long as the change took, so that uploads and reads get most of the time.
 fn save_and_rest<T: Copy + Owned>(apply: fn(edit State) -> T) -> T {

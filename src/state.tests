@@ -76,6 +76,33 @@ test "deleting touches no samples, and clearing takes a bounded number at a time
   expect 0 < count - state.blocks.size() <= most_blocks < count
 }
 
+test "deletions that are passed over don't hold up the rest, however many there are" {
+  var state = State.new(), ids = List<Id>()
+  for number in 100..400 {
+    state.create("{number}", 2)
+    ids.push(state.id_of("{number}"))
+    state.delete("{number}", 0, 0)
+  }
+
+  ids.sort()
+  expect state.next_deletions(2, Set.of(ids[..280] + [ids[281]])) == [ids[280], ids[282]]
+}
+
+test "looking for damage reads 64 MiB or so on either side, whoever's blocks they are" {
+  block = state_with(steady_rig(1, 9_000), 1 << 20).blocks.all().values()[0]
+  var state = State.new()
+  for end in 0..1_500 {
+    for id in [Id("a"), Id("b")] { state.blocks.put((id, end, 0), block) }
+  }
+
+  count = (64 << 20).ceil_div(block.size())
+  (earlier_id, earlier, _) = state.read_before((Id("b"), 0, 0)) else panic("there are some")
+  (later_id, later, _) = state.read_after((Id("a"), 1_499, 0)) else panic("there are some")
+  expect (earlier_id, later_id) == (Id("a"), Id("b"))
+  expect count - 2 <= 1_500 - earlier <= count and count - 2 <= later + 1 <= count
+  expect state.read_after((Id("b"), 1_499, 0)) is none
+}
+
 test "recordings are listed 100 at a time" {
   var state = State.new()
   for number in 100..=200 { state.create("{number}", 2) }

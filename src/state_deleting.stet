@@ -8,6 +8,15 @@ const chunks_per_change = 16
 // Roughly what a removed block takes besides its samples, until its change is on disk.
 const block_overhead = 2_048
 
+// The store keeps about 32 MiB of rows in each file, and rewrites whole files to give space back.
+// So it may have to read this many bytes of blocks on either side of those that were removed.
+const reach = 64 << 20
+
+// Roughly what a block takes on disk besides its samples.
+const key_size = 32
+
+pub type BlockKey = (Id, Instant, Channel)
+
 // What the client said that it was deleting.
 data Deletion { size: Size, checksum: u32 }
 
@@ -43,7 +52,35 @@ pub fn State.delete(edit self, name: Name, size: Size, checksum: u32) {
   @free_name(name)
 }
 
-pub fn State.next_deletions(self, most: Size) -> List<Id> { @deletions.all().limit(most).keys() }
+pub fn State.next_deletions(self, most: Size, passed_over: Set<Id> = Set()) -> List<Id> {
+  ids = @deletions.all().limit(most + passed_over.size).keys()
+  ids.filter(id => not passed_over.has(id)).first_items(most)
+}
+
+pub fn State.first_block(self, id: Id) -> BlockKey? {
+  @blocks.all().under(id).limit(1).keys().first()
+}
+
+// These two read the blocks within reach, whoever's they are, only to meet any damage. They return
+// the furthest one's key.
+pub fn State.read_before(self, key: BlockKey) -> BlockKey? {
+  read_within_reach(@blocks.all().before(key).reversed())
+}
+
+pub fn State.read_after(self, key: BlockKey) -> BlockKey? {
+  read_within_reach(@blocks.all().after(key))
+}
+
+fn read_within_reach(take rows: store.Iter<BlockKey, Block, store.OnDisk>) -> BlockKey? {
+  var last: BlockKey? = none, size = 0
+  for row in take rows {
+    size += key_size + row.read(block => block.size_in_memory())
+    last = row.key()
+    if size >= reach { break }
+  }
+
+  last
+}
 
 // Removes some of a deleted recording's samples, and returns whether none are left.
 pub fn State.clear_some(edit self, id: Id, limits: Limits = Limits {}) -> Bool {
