@@ -52,6 +52,15 @@ test "blocks stay small when there's only one channel" {
   expect sizes.size > 0 and sizes.all(size => size <= 128 << 10)
 }
 
+// The store keeps some of its keys in memory, and so more of them as it grows.
+test "a recording's keys are short, whatever its name" (size: u8, generation: Generation) {
+  name = Name("n".repeat(1 + size % 200))
+  var state = State.new()
+  state.generations.put(name, generation)
+  state.create(name, 2)
+  expect Text(state.id_of(name)).size <= 8
+}
+
 test "tiny pieces don't pile up as chunks" {
   expect state_with(steady_rig(1, 4_000), 8).chunks.size() < 1_000
 }

@@ -14,11 +14,11 @@ ANALYST_TOKEN = "fedcba9876543210fedc"
 
 
 @contextlib.contextmanager
-def running_server(*flags, program=None):
+def running_server(*flags, program=None, **more_settings):
     program = program or os.environ["PROGRAM"]
     command = [program, "--listen", f"127.0.0.1:{os.environ['PORT']}", *flags]
     tokens = {"UPLOADERS": f"rig:{TOKEN}", "ANALYSTS": f"ann:{ANALYST_TOKEN}"}
-    settings = {**os.environ, **tokens, "BACKUP_SENT": "none"}
+    settings = {**os.environ, **tokens, "BACKUP_SENT": "none", **more_settings}
     with subprocess.Popen(command, env=settings, stdout=subprocess.PIPE) as server:
         try:
             assert server.stdout.readline().startswith(b"listening"), "the server didn't start"
