@@ -1,5 +1,5 @@
-// Makes every change to the store. A change that meets a damaged row is stopped as if it had
-// panicked, so each runs in a task of its own, and that fails only the change.
+// Makes every change to the store. A change is stopped if it meets a damaged row or memory runs
+// short, so each runs in a task of its own, and that fails only the change.
 import error
 import tasks
 import server/rules
@@ -22,7 +22,11 @@ pub fn save<T: Copy + Owned, E: Copy + Owned>(
 }
 
 fn error_for(report: tasks.StopReport) -> error.Error {
-  cause = if report.code == "damaged_row" { error.Cause.damaged } else { :other }
+  cause = match report.reason {
+    :memory => error.Cause.no_memory
+    else => if report.code == "damaged_row" { :damaged } else { :other }
+  }
+
   if report.had_side_effect {
     error.outcome_unknown("a change was stopped", cause, :store)
   } else {

@@ -32,7 +32,7 @@ const store_options: saved_state.Options = saved_state.Options { erase_within: f
 claim never uses state.State.delete except [talk.respond]
 claim never uses state.State.rename except [talk.respond]
 
-// Any other change would end its connection, or the server, if it met a damaged row.
+// Any other change would end its connection, or the server, if it met damage or lacked memory.
 claim never uses saved_state.Database.change except [changes.save]
 
 fn run_listener(address: net.Address, listener_options: listener.Options, tokens: access.Tokens) {

@@ -29,6 +29,10 @@ const max_large_pieces = 16
 const max_wait_for_room = 90s  // This outlasts a sender who has gone silent.
 const max_transfer_time = 2m   // This begins when the wait ends.
 
+// The store's memory rises and falls as it writes its files, so what doesn't fit now soon may.
+const max_wait_for_memory = 1m
+const memory_retry_delay = 100ms
+
 pub const options: listener.Options = listener.Options {
   idle_timeout: 10m,
   read_timeout: 1m,
@@ -145,9 +149,28 @@ fn save<T: Copy + Owned>(
   makes_room: Bool = false,
   apply: fn(edit State) -> T fails Rejection,
 ) -> T {
-  slots.run_when_free("changes", () => max_changes, max_wait_for_change, () => {
-    changes.save(makes_room, apply)
-  }) else fail listener.EndReason.full
+  when_memory_allows(() => {
+    slots.run_when_free("changes", () => max_changes, max_wait_for_change, () => {
+      changes.save(makes_room, apply)
+    }) else fail listener.EndReason.full
+  })
+}
+
+// Tries again for as long as it's only memory that's lacking, and nothing has been saved.
+fn when_memory_allows<T: Owned>(
+  attempt: fn() -> T fails Rejection | listener.EndReason | error.Error,
+) -> T {
+  deadline = Clock.monotonic() + max_wait_for_memory
+  loop {
+    {
+      return attempt()
+    } catch error.Error { cause: :no_memory, effect, .. } {
+      may_retry = effect is :not_applied and Clock.monotonic() < deadline
+      if not may_retry or tasks.sleep(memory_retry_delay) is not :woke {
+        fail listener.EndReason.full
+      }
+    }
+  }
 }
 
 // First rearranges any batches that the recording's last piece left, so that they can't pile up.
@@ -164,7 +187,7 @@ fn save_once_caught_up<T: Copy + Owned>(id: Id, apply: fn(edit State) -> T fails
 }
 
 fn saved_id(name: Name) -> Id {
-  store.read_state(database.state(), state => state.id_of(name))
+  when_memory_allows(() => store.read_state(database.state(), state => state.id_of(name)))
 }
 
 fn saved_recording(name: Name) -> Recording {

@@ -1,8 +1,11 @@
 #!/usr/bin/env python3
 """Leaves the server as little spare memory as a huge store would, by giving it a lower limit than
-any budget. Whatever the rigs send, a piece is then taken just once or gets ERR busy."""
+any budget. Whatever the rigs send, a piece is then taken just once or gets ERR busy.
+
+slow/memory.sh passes limits so low that some pieces wait a minute, and are then refused."""
 import random
 import shutil
+import sys
 import zlib
 from concurrent.futures import ThreadPoolExecutor
 
@@ -28,7 +31,7 @@ def upload(rig, name):
     return True
 
 
-for limit_mib in [96, 80, 64]:
+for limit_mib in map(int, sys.argv[1:] or [96, 80]):
     with running_server(STET_MEMORY=f"{limit_mib}M"), ThreadPoolExecutor(12) as pool:
         names = [f"{limit_mib}-{rig}".ljust(200, "n") for rig in range(12)]
         taken = list(pool.map(upload, [connect() for _ in names], names))
