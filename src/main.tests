@@ -653,6 +653,18 @@ test "a piece whose recording is created as it arrives is taken" {
   })
 }
 
+test "a piece whose recording is created and deleted as it arrives isn't added to the next" {
+  with_server(() => {
+    request = piece_request("dish", 0, example())
+    begin_request("rig", request[..request.size - 40])
+    for line in ["CREATE dish 2", "DELETE dish 0 0", "CREATE dish 2"] {
+      expect send("owner", line) == "OK"
+    }
+
+    expect write_bytes("rig", request.last_items(40), 10s).bytes() == "ERR missing\n"
+  })
+}
+
 test "a read that a deletion overtakes sends some whole parts, and then an error" {
   long = Rig { width: 8, periods: [Period { length: 60_000, channels: [1] }] }.stream()
   with_server(() => {

@@ -7,7 +7,7 @@ import ./recording { Piece }
 import ./rejection { Rejection }
 import ./units { Name, Width }
 
-const dish = Id.for_name("dish", 0)
+const dish = Id.numbered(0)
 
 // Reads every channel, and expects just the rig's samples and gaps, up to `complete_until`.
 fn expect_reads(

@@ -22,10 +22,11 @@ pub type State {
   chunks: store.Table<(Id, Instant), Chunk, store.OnDisk> = store.Table(),
   blocks: store.Table<(Id, Instant, Channel), Block, store.OnDisk> = store.Table(),
 
-  // A name that isn't here is in its first generation.
+  // A name that isn't here is in its first generation. `units.numbering` has the next id's number.
   generations: store.Table<Text, Generation, store.OnDisk> = store.Table(),
 
-  // The recordings that have been renamed, by their present names. Any other's name is in its id.
+  // The recordings' ids, by their present names. One that an earlier version created is here only
+  // if it has been renamed, since otherwise its name is in its id.
   renamed: store.Table<Text, Id, store.OnDisk> = store.Table(),
 
   // The deleted recordings that aren't yet cleared away.
@@ -146,27 +147,40 @@ fn State.complete_until(self, id: Id) -> Instant {
 // ## Uploading
 
 pub fn State.create(edit self, name: Name, width: Width) {
-  spec id = (old self).current_id(name)
+  spec id = Id.numbered((old self).generation(units.numbering))
 
-  claim succeeds == ((old @recordings).row(id) is none)
+  claim succeeds == ((old self).progress((old self).current_id(name)) is none)
   claim if succeeds {
-    @progress(id) is some(made)
+    @current_id(name) == id
+      and (old self).progress(id) is none
+      and @progress(id) is some(made)
       and made.decoder.width == width
       and made.received == 0
       and not made.is_finished
   }
 
   claim if fails { identical(self, old self) }
-  claim @differs_only_in(id, old self)
+
+  // The rules keep every id valid until it's gone, which this one isn't, so it starts empty.
   claim every whole: [u8] {
     if succeeds and (old self).is_valid(id) { @holds_start_of(id, whole) }
   }
 
   claim @extends(id, old self)
 
-  new_id = @id_of(name)
-  if @recordings.has(new_id) { fail Rejection.exists }
-  @recordings.insert(new_id, Recording(width))
+  // No other recording changes, or loses its name.
+  claim @has_same_others(id, old self)
+  claim every other: Name {
+    other == name or @current_id(other) == (old self).current_id(other)
+  }
+
+  claim if (old self).has_right_names() { @has_right_names() }
+
+  if @recordings.has(@id_of(name)) { fail Rejection.exists }
+  number = @generations.get(units.numbering) else 0
+  @generations.put(units.numbering, number + 1)
+  @recordings.insert(Id.numbered(number), Recording(width))
+  @renamed.insert(name, Id.numbered(number))
 }
 
 // Returns the number of bytes that the recording now has.

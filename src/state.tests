@@ -1,7 +1,7 @@
 import crc
 import ./model { Period, Pick, Rig }
 
-const dish = Id.for_name("dish", 0)
+const dish = Id.numbered(0)
 
 fn state_with(rig: Rig, piece_size: Int) -> State {
   var state = State.new()
@@ -11,8 +11,8 @@ fn state_with(rig: Rig, piece_size: Int) -> State {
 
 fn upload_dish(edit state: State, rig: Rig, piece_size: Int) {
   var offset: Size = 0
-  id = state.id_of("dish")
   state.create("dish", rig.width)
+  id = state.id_of("dish")
   stream = rig.stream()
   for bytes in stream.chunks(piece_size) {
     offset = state.add_piece(id, Piece { offset, checksum: crc.crc32(0, bytes), bytes })
@@ -119,20 +119,28 @@ test "recordings are listed 100 at a time" {
   expect state.names_after("199") == ["200"]
 }
 
-test "names are listed in order, whatever their generations" (generations: [Generation; 6]) {
+fn create_as_earlier_version(edit state: State, name: Name) {
+  state.recordings.insert(state.own_id(name), Recording(2))
+}
+
+test "names are listed in order, whatever their generations, and whichever version made them" (
+  generations: [Generation; 6],
+  are_earlier: [Bool; 6],
+) {
   names: List<Name> = ["-", "dis", "dish", "dish-", "dish-1", "dish1"]
   var state = State.new()
   for i, name in names {
     state.generations.put(name, generations[i])
-    state.create(name, 2)
+    if are_earlier[i] { create_as_earlier_version(edit state, name) } else { state.create(name, 2) }
   }
 
   expect state.names_after(none) == names
   for i, name in names { expect state.names_after(name) == names[i + 1..] }
 }
 
+// Only an earlier version's recordings keep a row under their first name.
 fn add_finished(edit state: State, name: Name) {
-  state.create(name, 2)
+  create_as_earlier_version(edit state, name)
   state.finish(state.id_of(name), 0, 0)
 }
 
@@ -179,8 +187,9 @@ test "the next batch is the recording's first that ends after the instant" (
   picks: List<(Pick, Pick, Pick)>,
 ) {
   ids = each(
-    [Id("dis"), dish, Id("dish-"), Id("dish2")],
-    [dish, Id.for_name("dish", 1), Id.for_name("dish", 10), Id("dish-")],
+    [Id("dis"), Id("dish"), Id("dish-"), Id("dish2")],
+    [Id("dish"), Id.for_name("dish", 1), Id.for_name("dish", 10), Id("dish-")],
+    [Id("zzz"), Id.numbered(1), Id.numbered(10), Id.numbered(2)],
   )
   ends: List<Instant> = [1, 255, 256, Int.max_value()]
   keys =

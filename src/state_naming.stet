@@ -4,11 +4,19 @@ part of state
 
 const names_per_page = 100
 
-// The id of the recording that has this name, or else of the next one to be created with it.
+// The id of the recording that has this name. If none has, it's one that none will ever have.
 pub fn State.id_of(self, name: Name) -> Id { @renamed.get(name) else @own_id(name) }
 
-// The id that CREATE gives in the name's present generation.
+// The id that an earlier version's CREATE would have given, in the name's present generation.
 fn State.own_id(self, name: Name) -> Id { Id.for_name(name, @generations.get(name) else 0) }
+
+// Which recording a piece is for, if its name had the id `earlier` when its line was read. If the
+// name was free then, it's the first that has been created with it since, while that's open.
+pub fn State.id_for_piece(self, name: Name, earlier: Id) -> Id {
+  if earlier != @own_id(name) { return earlier }
+  id = @id_of(name)
+  if @recordings.get(id)?.is_finished == false { id } else { earlier }
+}
 
 pub fn State.rename(edit self, old_name: Name, new_name: Name) {
   spec moved = (old self).current_id(old_name)
@@ -51,10 +59,12 @@ fn State.free_name(edit self, name: Name) {
 pub fn State.names_after(self, last: Name?) -> List<Text> {
   new_names = @renamed.all().after(last).limit(names_per_page).keys()
 
-  // A renamed recording's row is still in its first name's place, and has to be passed over.
-  // Stopping where the page ends keeps every page from passing over the same ones.
+  // The rest are an earlier version's. Any that's been renamed is still in its first name's place,
+  // and has to be passed over. Stopping where the page ends keeps every page from passing over the
+  // same ones.
   var first_names = List<Text>()
-  for row in @recordings.all().after(last.map(name => Id.just_after(name))) {
+  unnumbered = @recordings.all().before(Id(units.numbering))
+  for row in unnumbered.after(last.map(name => Id.just_after(name))) {
     name = Name(row.key().name())
     earlier = first_names.size + new_names.partition_point(new_name => new_name < name)
     if earlier >= names_per_page { break }

@@ -90,10 +90,11 @@ fn respond(edit connection: listener.Connection, request: Request) {
     }
     :piece(name, offset, size, checksum) => {
       // The name may have passed to another by the time that the bytes are here.
-      id = saved_id(name)
+      earlier_id = saved_id(name)
       received = with_room_for(size, () => {
         bytes = tasks.limit_waits(max_transfer_time, () => connection.read_exact(size))
         piece = Piece { offset, checksum, bytes }
+        id = read_patiently(state => state.id_for_piece(name, earlier_id))
         save_once_caught_up(id, state => state.add_piece(id, piece))
       })
 
@@ -186,8 +187,10 @@ fn save_once_caught_up<T: Copy + Owned>(id: Id, apply: fn(edit State) -> T fails
   }
 }
 
-fn saved_id(name: Name) -> Id {
-  when_memory_allows(() => store.read_state(database.state(), state => state.id_of(name)))
+fn saved_id(name: Name) -> Id { read_patiently(state => state.id_of(name)) }
+
+fn read_patiently<T: Copy + Owned>(read: fn(State) -> T) -> T {
+  when_memory_allows(() => store.read_state(database.state(), read))
 }
 
 fn saved_recording(name: Name) -> Recording {

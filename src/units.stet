@@ -21,12 +21,21 @@ fn is_name(text: Str) -> Bool {
 // The number of times that a name has been freed, by deleting or renaming its recording.
 pub type Generation = Int where 0 <= it
 
-// What a recording is stored under, which is made from the name that it was created with. A name
-// may change, or pass to another recording, but an id never does.
-// The first generation's id is just the name, so the rows that earlier versions saved needn't move.
-// A space sorts before anything that's in a name, so ids are in the order of their names.
+// What a recording is stored under. A name may change, or pass to another recording, but an id
+// never does. It's short, since it's in every block's key and the store keeps some keys in memory.
 pub type Id = distinct Text
 
+// Recordings are numbered as if they were the generations of this. It sorts after every name.
+pub const numbering = "~"
+
+pub fn Id.numbered(number: Generation) -> Id {
+  claim result.name() == numbering and result.generation() == number
+
+  Id("{numbering} {number}")
+}
+
+// Earlier versions made the id from the name that the recording was created with, and their rows
+// haven't moved. A space sorts before anything in a name, so these are in their names' order.
 pub fn Id.for_name(name: Name, generation: Generation) -> Id {
   // So no two recordings ever have the same id.
   claim result.name() == name and result.generation() == generation
