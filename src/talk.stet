@@ -2,6 +2,7 @@
 // only what's on disk.
 import error
 import net
+import runtime
 import tasks
 import server/listener
 import server/slots
@@ -32,6 +33,9 @@ const max_transfer_time = 2m   // This begins when the wait ends.
 // The store's memory rises and falls as it writes its files, so what doesn't fit now soon may.
 const max_wait_for_memory = 1m
 const memory_retry_delay = 100ms
+
+// Where the store has left little memory, the pieces that wait could take all that a change needs.
+const max_large_pieces_when_short = 4
 
 pub const options: listener.Options = listener.Options {
   idle_timeout: 10m,
@@ -141,8 +145,15 @@ fn respond(edit connection: listener.Connection, request: Request) {
 // Waits until a piece of this size may be held in memory, and then receives it.
 fn with_room_for<E>(size: Int, receive: fn() -> Size fails E) -> Size {
   if size <= max_small_piece_size { return receive() }
-  slots.run_when_free("large pieces", () => max_large_pieces, max_wait_for_room, receive)
-    else fail listener.EndReason.full
+  slots.run_when_free("large pieces", () => {
+    if is_memory_short() { max_large_pieces_when_short } else { max_large_pieces }
+  }, max_wait_for_room, receive) else fail listener.EndReason.full
+}
+
+fn is_memory_short() -> Bool {
+  runtime.read(:memory_limit) is some(limit)
+    and runtime.read(:memory_long_lived) is some(held)
+    and held > limit / 2
 }
 
 // Waits for its turn to call `changes.save`.
@@ -151,9 +162,12 @@ fn save<T: Copy + Owned>(
   apply: fn(edit State) -> T fails Rejection,
 ) -> T {
   when_memory_allows(() => {
-    slots.run_when_free("changes", () => max_changes, max_wait_for_change, () => {
-      changes.save(makes_room, apply)
-    }) else fail listener.EndReason.full
+    slots.run_when_free(
+      "changes",
+      () => if is_memory_short() { 1 } else { max_changes },
+      max_wait_for_change,
+      () => { changes.save(makes_room, apply) },
+    ) else fail listener.EndReason.full
   })
 }
 

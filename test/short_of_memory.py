@@ -31,10 +31,10 @@ def upload(rig, name):
     return True
 
 
-for limit_mib in map(int, sys.argv[1:] or [96, 80]):
+for limit_mib in map(int, sys.argv[1:] or [96, 80, 64]):
     with running_server(STET_MEMORY=f"{limit_mib}M"), ThreadPoolExecutor(12) as pool:
         names = [f"{limit_mib}-{rig}".ljust(200, "n") for rig in range(12)]
         taken = list(pool.map(upload, [connect() for _ in names], names))
         print(f"with {limit_mib} MiB, {sum(taken)} of 12 uploads were never refused")
-        assert all(taken) or limit_mib < 80
+        assert all(taken) or limit_mib < 64
     shutil.rmtree("data")
