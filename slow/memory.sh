@@ -8,5 +8,5 @@ folder=$(mktemp -d)
 trap 'rm -rf "$folder"' EXIT
 cd "$folder"
 export PROGRAM="${PROGRAM:-$project/tmp/main}" PORT="${PORT:-7400}"
-python3 "$project/test/short_of_memory.py" 48 32
+python3 "$project/test/short_of_memory.py" 48
 python3 "$project/test/memory.py" 10240 64

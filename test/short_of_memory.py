@@ -2,7 +2,7 @@
 """Leaves the server as little spare memory as a huge store would, by giving it a lower limit than
 any budget. Whatever the rigs send, a piece is then taken just once or gets ERR busy.
 
-slow/memory.sh passes limits so low that some pieces wait a minute, and are then refused."""
+slow/memory.sh passes a limit so low that some pieces wait a minute, and are then refused."""
 import random
 import shutil
 import sys
