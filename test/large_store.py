@@ -12,11 +12,10 @@ from support.harness import connect, peak_mib, running_server, sideways
 NAME, SIZE_MIB = (sys.argv[1], int(sys.argv[2])) if len(sys.argv) > 1 else ("n" * 200, 100)
 MIB = 1 << 20
 FOREVER = (1 << 63) - 1
-noise = random.Random(1).randbytes(MIB)
 
 
 def piece(turn):
-    return noise[turn % MIB:] + noise[:turn % MIB]  # The store would compress pieces that repeat.
+    return random.Random(turn).randbytes(MIB)
 
 
 def upload(name, channels, mib):
