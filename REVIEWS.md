@@ -1,5 +1,7 @@
 # Reviews
 
+The five bugs below have since been dealt with, and README.md gives the limits that are left. The owner chose to leave the other points as they are, but for `delete` with a slow copy, which now works.
+
 ## 2027-01-08, at f0d4c75
 
 Two bugs, both seen in the built server with the default budget. No read gave a wrong sample or gap.
