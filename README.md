@@ -115,7 +115,7 @@ The server then clears the samples away in the background, and carries on after 
 | 1 GiB, uploaded and deleted ten times, beside 100 MiB | | 242 MiB | 69 s after the last |
 | 10 GiB, while a rig sends 20 MiB a second | | | 164 s, with the rig at most 0.1 s behind |
 
-Clearing rests for half of the time, to leave room for other work. The recording of a rig that scans its channels is the slowest to clear, at about a quarter of the rate that it went in.
+Those were measured before clearing looked for damage, and it now takes about half as long again. It rests for two thirds of the time, to leave room for other work. The recording of a rig that scans its channels is the slowest to clear, at about a quarter of the rate that it went in.
 
 The data folder includes a reserve of up to 350 MB, so that deleting and clearing work when the disk is full. Uploads get `ERR down` until there's room for them as well as the reserve, so deleting only a few MiB may not be enough. On a simulated disk of 3,000 MiB that was full, uploads worked again 5 s after a tenth of it was deleted.
 

@@ -69,10 +69,10 @@ fn read_around(id: Id, ids: [Id]) -> List<Id> {
 
 fn read<T: Copy + Owned>(f: fn(State) -> T) -> T { store.read_state(database.state(), f) }
 
-// Rests for as long as the change took, so that uploads and reads get at least half of the time.
+// Rests for twice as long as the change took, so that uploads and reads get most of the time.
 fn save_and_rest<T: Copy + Owned>(apply: fn(edit State) -> T) -> T {
   began = Clock.monotonic()
   outcome = changes.save(makes_room: true, apply)
-  _ = tasks.sleep(Clock.monotonic() - began)
+  _ = tasks.sleep((Clock.monotonic() - began) * 2)
   outcome
 }
