@@ -42,7 +42,7 @@
 - A token that's in both ANALYSTS and UPLOADERS can only read, and counts as an analyst's.
 - A connection counts once, by the token that it last gave. An analyst's place is free again when it signs in as an uploader, or ends in any way.
 - Nobody who has signed in is thrown off to make room for another connection. One that hasn't signed in may be.
-- At most 16 pieces of over 64 KiB are received at once, first come, first served, or 4 while the store holds over half of the budget. Another waits its turn, and gets `ERR busy` after 90 seconds.
+- At most 16 pieces of over 64 KiB are received at once, first come, first served, or 4 while the store holds over 60% of the budget. Another waits its turn, and gets `ERR busy` after 90 seconds.
 - Any write waits up to a minute for memory, and then gets `ERR busy`.
 - A piece has two minutes to arrive once its turn has come. A connection is closed with no reply after that, after a minute's silence inside a request, or after ten minutes between requests.
 - After 30 wrong tokens from an address on the Internet, tokens of under 16 bytes are refused from it for a while. Right tokens never count toward that, even if they get `ERR busy`.

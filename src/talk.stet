@@ -153,7 +153,7 @@ fn with_room_for<E>(size: Int, receive: fn() -> Size fails E) -> Size {
 fn is_memory_short() -> Bool {
   runtime.read(:memory_limit) is some(limit)
     and runtime.read(:memory_long_lived) is some(held)
-    and held > limit / 2
+    and held > limit / 5 * 3
 }
 
 // Waits for its turn to call `changes.save`.
@@ -166,7 +166,7 @@ fn save<T: Copy + Owned>(
       "changes",
       () => if is_memory_short() { 1 } else { max_changes },
       max_wait_for_change,
-      () => { changes.save(makes_room, apply) },
+      () => changes.save(makes_room, apply),
     ) else fail listener.EndReason.full
   })
 }
