@@ -189,4 +189,4 @@ The claims compare the server with the format above, which src/meaning.stet rest
 
 **Only tested:** parsing requests and writing replies, including the loop that sends a read's steps; the Python client; `LIST`, `CHANNELS` and `USAGE`; that a piece is tied to its recording before its bytes arrive; tokens; a recording that an earlier version left stuck; that acknowledged pieces, deletions and renamings survive crashes, power failures and failed writes, and that none is left half done; the time and disk that renaming takes; that clearing ends and gives the space back, even on a full disk; what happens with damaged files, and when memory is short; the sizes of batches, and that rearranging keeps up; and the memory budget, the time limits and the limit on connections.
 
-In one trial with the default budget, a 40 GiB recording of 512 channels went in at about 33 MiB a second, and memory peaked at 158 MiB. All uploads share that rate, and pieces under 64 KiB are slower. A rig that scans 4,096 channels a few at a time goes in at about 1.5 MiB a second, and can take three times its size on disk. slow/memory.sh fills the store with 10 GiB and then runs the most awkward uploads on all 64 connections, and again while it's all cleared away, which peaked at 194 MiB. On a machine about half as fast, a piece in that last stage got `ERR busy`, which ends the script.
+In one trial with the default budget, a 40 GiB recording of 512 channels went in at about 33 MiB a second, and memory peaked at 158 MiB. All uploads share that rate, and pieces under 64 KiB are slower. A rig that scans 4,096 channels a few at a time goes in at about 1.5 MiB a second, and can take three times its size on disk. slow/memory.sh fills the store with 10 GiB and then runs the most awkward uploads on all 64 connections, and again while it's all cleared away, which peaked at 194 MiB. On a machine about half as fast, a piece from one of the 64 scanning rigs got `ERR busy`, which ends the script. On one that was busy with other uploads too, slow/deleting.sh's rig fell up to a minute behind.
