@@ -2,7 +2,7 @@
 """Flips bits of the samples on disk, and checks what the server does with the rest.
 
 slow/damage.sh passes the path of the last build that exited when it met damage, to make a folder
-that's already in that state. Only then are the waits at full length, and the draws many."""
+that's already in that state. Only then does it run the longest case, with full waits and draws."""
 import io
 import itertools
 import pathlib
@@ -105,13 +105,12 @@ def expect_only_good(server):
 
 
 def a_folder_that_stopped_the_earlier_version():
-    if EARLIER_PROGRAM:
-        delete_a_damaged_recording(EARLIER_PROGRAM)
+    delete_a_damaged_recording(EARLIER_PROGRAM)
 
 
 def usage_once_settled():
     """Only `a` has to stay, since its end shares a file with the damage."""
-    deadline = time.monotonic() + (240 if EARLIER_PROGRAM else 45)
+    deadline = time.monotonic() + 240
     while (usage := connect().call("USAGE"))[2] != "1" and time.monotonic() < deadline:
         time.sleep(0.2)
     return [int(word) for word in usage]
@@ -143,11 +142,9 @@ def delete_others_beside_a_damaged_recording():
         expect_to_stay_up(server, 60)
         assert connect().call("USAGE")[:2] == ["0", "0"]
 
-    # The store's own merges may reach the damage, depending on their timing, which other scripts
-    # disturb in the gate. All that still takes space has to count as clearing then, too.
+    # With other sizes, the store's own merges may reach the damage, as README.md says.
     print(f"beside damage: {clearing} of 3 still clearing, and {disk_mib()} MiB on disk")
-    assert clearing == 1 if EARLIER_PROGRAM else clearing >= 1
-    assert disk_mib() <= 1.2 * sum([200, 200, 500, 200][:1 + clearing])
+    assert clearing == 1 and disk_mib() <= 480
 
     # These are README.md's two ways to restore.
     shutil.copy(pathlib.Path("copy/store", damaged.name), damaged)
@@ -158,7 +155,7 @@ def delete_others_beside_a_damaged_recording():
     shutil.rmtree("data")
     shutil.move("copy", "data")
     with running_server():
-        assert not any(b.read(channel) for channel in range(0, 512, 1 if EARLIER_PROGRAM else 20))
+        assert not any(b.read(channel) for channel in range(512))
 
 
 def damage_anywhere():
@@ -206,8 +203,8 @@ def damage_anywhere():
 for case in [
     damage_anywhere,
     delete_a_damaged_recording,
-    a_folder_that_stopped_the_earlier_version,
-    delete_others_beside_a_damaged_recording,
+    *([a_folder_that_stopped_the_earlier_version] if EARLIER_PROGRAM else []),
+    *([delete_others_beside_a_damaged_recording] if EARLIER_PROGRAM else []),
 ]:
     case()
     shutil.rmtree("data", ignore_errors=True)
