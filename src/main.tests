@@ -231,6 +231,60 @@ test "a recording is finished only if it's whole, and then takes no more" {
   })
 }
 
+test "an empty recording can be finished, read, renamed and deleted" {
+  with_server(() => {
+    for (line, reply) in [
+      ("CREATE e 4", "OK"),
+      ("PIECE e 0 0 0", "OK 0"),
+      ("FINISH e 0 0", "OK"),
+      ("STATUS e", "OK 4 0 0 0 finished"),
+      ("CHANNELS e", "OK"),
+      ("READ e 0 0 5", "OK 0"),
+      ("RENAME e f", "OK"),
+      ("DELETE f 0 0", "OK"),
+      ("LIST", "OK"),
+    ] {
+      expect send("rig", line) == reply
+    }
+  })
+}
+
+test "a piece with several faults gets the first, and its connection stays open" {
+  with_server(() => {
+    upload_short("done")
+    expect send("rig", "CREATE live 1") == "OK"
+    expect send_bytes("rig", piece_request("live", 0, short())) == "OK 23"
+    for (words, reason) in [
+      ("none 0 1 0", "missing"),
+      ("done 0 1 0", "finished"),
+      ("live 0 1 0", "offset"),
+      ("live 23 1 0", "checksum"),
+      ("live 23 1 2363233923", "format"),
+    ] {
+      reply = write_bytes("rig", "PIECE {words}\nx", 1s)
+      expect reply.bytes() == "ERR {reason}\n" and not reply.is_closed()
+    }
+
+    expect send("rig", "STATUS live") == "OK 1 23 2879747484 3 open"
+  })
+}
+
+test "the last channel can have a sample at the last instant" {
+  (last, end) = (9_223_372_036_854_775_806, 9_223_372_036_854_775_807)
+  pause = model.header_bytes(0, u64(last), [])
+  far = concat([pause, model.header_bytes(u64(last), u64(end), [4_095]), "z"])
+  with_server(() => {
+    expect send("rig", "CREATE far 1") == "OK"
+    expect send_bytes("rig", piece_request("far", 0, far)) == "OK 39"
+    if each(false, true) { expect send("rig", "FINISH far 39 1742770326") == "OK" }
+
+    expect send("analyst", "READ far 4095 0 {end}")
+      == "GAP 0 {last}\nDATA {last} {end} 1 1657960367\nzOK {end}"
+    expect send("analyst", "READ far 4095 7 7") == "OK 7"
+    expect send("analyst", "CHANNELS far") == "OK 4095"
+  })
+}
+
 // This runs many times, each with a different fault inside `simulate`: a crash, a power loss, a
 // full disk or a failed sync, at each write and sync in turn. FINISH rearranges the samples.
 test "whatever fails, acknowledged pieces are kept and the upload can be completed" {
@@ -653,6 +707,17 @@ test "a piece whose recording is created as it arrives is taken" {
   })
 }
 
+test "a piece whose recording is created and finished as it arrives gets ERR missing" {
+  with_server(() => {
+    request = piece_request("dish", 0, short())
+    begin_request("late", request[..request.size - 13])
+    scenarios.wait(1s)
+    upload_short("dish")
+    expect write_bytes("late", request.last_items(13), 10s).bytes() == "ERR missing\n"
+    expect write_bytes("late", "STATUS dish\n", 1s).bytes() == "OK 1 23 2879747484 3 finished\n"
+  })
+}
+
 test "a piece whose recording is created and deleted as it arrives isn't added to the next" {
   with_server(() => {
     request = piece_request("dish", 0, example())
@@ -738,10 +803,11 @@ test "a recording can be deleted when the disk is full, and uploads then have ro
 
 // ## Renaming
 
+fn short() -> List<u8> { concat([model.header_bytes(0, 3, [2]), "xyz"]) }
+
 fn upload_short(name: Str) {
-  run = concat([model.header_bytes(0, 3, [2]), "xyz"])
   expect send("rig", "CREATE {name} 1") == "OK"
-  expect send_bytes("rig", piece_request(name, 0, run)) == "OK 23"
+  expect send_bytes("rig", piece_request(name, 0, short())) == "OK 23"
   expect send("rig", "FINISH {name} 23 2879747484") == "OK"
 }
 

@@ -5,7 +5,7 @@ import itertools
 import socket
 import zlib
 
-from support.harness import connect, refusal, running_server, sideways
+from support.harness import SHORT, connect, refusal, running_server, sideways
 
 RECORDING = (
     sideways.run_header(0, 2, [1, 2]) + b"aAbB"
@@ -76,6 +76,21 @@ def an_upload_succeeds_only_if_the_server_has_it_all():
             assert (int(received), int(checksum)) == whole, (kind, piece_size, lost)
 
 
+def only_the_same_recording_is_resumed():
+    client = connect()
+    client.call("CREATE begun 1")
+    client.send_piece("begun", 0, SHORT[:21])
+    for width, other in [(2, SHORT), (1, SHORT[:20] + b"Xyz"), (1, SHORT[:20])]:
+        try:
+            client.upload("begun", width, io.BytesIO(other))
+        except ValueError:
+            assert client.call("STATUS begun") == ["1", "21", "2633280917", "1", "open"]
+        else:
+            raise AssertionError(f"it took {other} with width {width}")
+    client.upload("begun", 1, io.BytesIO(SHORT))
+    assert list(client.read("begun", 2, 0, 3)) == [(0, 3, b"xyz")]
+
+
 def only_an_exact_copy_deletes_a_recording():
     client, archived = connect(), io.BytesIO(RECORDING)
     client.upload("archived", 1, archived)
@@ -105,7 +120,7 @@ def a_read_that_a_deletion_cuts_short():
 def two_recordings_change_places():
     client = connect()
     client.upload("dish-1", 1, io.BytesIO(RECORDING))
-    client.upload("dish-2", 1, io.BytesIO(sideways.run_header(0, 3, [2]) + b"xyz"))
+    client.upload("dish-2", 1, io.BytesIO(SHORT))
     assert refusal(lambda: client.rename("dish-1", "dish-2")) == "exists"
     for names in [("dish-1", "spare"), ("dish-2", "dish-1"), ("spare", "dish-2")]:
         client.rename(*names)
@@ -142,6 +157,7 @@ with running_server():
     every_answer_is_to_its_own_request()
     an_upload_whose_only_piece_was_lost()
     an_upload_succeeds_only_if_the_server_has_it_all()
+    only_the_same_recording_is_resumed()
     only_an_exact_copy_deletes_a_recording()
     a_read_that_a_deletion_cuts_short()
     two_recordings_change_places()

@@ -5,14 +5,17 @@ support/stuck.tar.gz is the data folder that commit 0db6f9b wrote, less its file
 Its recording has a run from 0 to 2 on channel 1, and 10 bytes of a header that starts at 3.
 
 support/finished.tar.gz is commit 4b02ce4's. It has two finished recordings, each with such a run,
-and `second` took its name from one that was deleted."""
+and `second` took its name from one that was deleted.
+
+support/numbered.tar.gz is commit 0b727e3's. It was sent SHORT as `l`, `k` and so on down to `b`,
+and the first 21 bytes as `a`. Then `k` was renamed to `Z`, `b` was deleted, and it was killed."""
 import io
 import pathlib
 import shutil
 import subprocess
 import zlib
 
-from support.harness import connect, refusal, running_server, sideways, wait_until_cleared
+from support.harness import SHORT, connect, refusal, running_server, sideways, wait_until_cleared
 
 GOOD_RUN = sideways.run_header(0, 2, [1]) + b"abcd"
 CHECKSUM = zlib.crc32(GOOD_RUN + sideways.run_header(3, 4, [1])[:10])
@@ -40,7 +43,7 @@ with running_server():
 
     rig.call(f"DELETE dish 34 {CHECKSUM}")
     assert rig.call("LIST") == ["well"]
-    rig.upload("dish", 1, io.BytesIO(sideways.run_header(0, 3, [2]) + b"xyz"))
+    rig.upload("dish", 1, io.BytesIO(SHORT))
     wait_until_cleared()
     assert list(rig.read("dish", 1, 0, 9)) == [(0, 3, None)]
     assert list(rig.read("dish", 2, 0, 9)) == [(0, 3, b"xyz")]
@@ -57,3 +60,16 @@ with running_server():
     owner.delete("third", io.BytesIO(GOOD_RUN))
     wait_until_cleared()
     assert list(owner.read("first", 1, 0, 9)) == [(0, 2, b"efgh")]
+
+shutil.rmtree("data")
+unpack("numbered.tar.gz")
+with running_server():
+    owner, names = connect(), list("Zacdefghijl")
+    assert (owner.call("LIST"), owner.call("LIST k")) == (names, ["l"])
+    assert owner.send_piece("a", 21, b"yz") == 23
+    owner.call("CREATE b 2")
+    assert owner.call("STATUS b") == ["2", "0", "0", "0", "open"]
+    for name in names:
+        assert b"".join(part[2] for part in owner.read(name, 2, 0, 9)) == b"xyz", name
+    wait_until_cleared()
+    assert owner.call("USAGE") == ["12", "253", "0"]

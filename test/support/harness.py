@@ -11,15 +11,20 @@ import sideways
 
 TOKEN = "0123456789abcdef0123"
 ANALYST_TOKEN = "fedcba9876543210fedc"
+SHORT = sideways.run_header(0, 3, [2]) + b"xyz"  # A whole recording, with width 1.
+
+
+def start_server(*flags, program=None, port=None, **more_settings):
+    program = program or os.environ["PROGRAM"]
+    command = [program, "--listen", f"127.0.0.1:{port or os.environ['PORT']}", *flags]
+    tokens = {"UPLOADERS": f"rig:{TOKEN}", "ANALYSTS": f"ann:{ANALYST_TOKEN}"}
+    settings = {**os.environ, **tokens, "BACKUP_SENT": "none", **more_settings}
+    return subprocess.Popen(command, env=settings, stdout=subprocess.PIPE)
 
 
 @contextlib.contextmanager
-def running_server(*flags, program=None, **more_settings):
-    program = program or os.environ["PROGRAM"]
-    command = [program, "--listen", f"127.0.0.1:{os.environ['PORT']}", *flags]
-    tokens = {"UPLOADERS": f"rig:{TOKEN}", "ANALYSTS": f"ann:{ANALYST_TOKEN}"}
-    settings = {**os.environ, **tokens, "BACKUP_SENT": "none", **more_settings}
-    with subprocess.Popen(command, env=settings, stdout=subprocess.PIPE) as server:
+def running_server(*flags, **settings):
+    with start_server(*flags, **settings) as server:
         try:
             assert server.stdout.readline().startswith(b"listening"), "the server didn't start"
             yield server
