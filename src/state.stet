@@ -1,6 +1,6 @@
 // The stored data, and the rules that every change to it has to follow. Every table is on disk, so
 // that memory doesn't grow with the data.
-part state_deleting, state_meaning, state_naming
+part state_deleting, state_earlier_versions, state_meaning, state_naming
 
 import server/saved_state
 import server/store
@@ -9,7 +9,7 @@ import ./blocks { Block, Stretch }
 import ./meaning { SampleByte }
 import ./recording { Chunk, Piece, Recording, chunks_fit, chunks_have }
 import ./rejection { Rejection }
-import ./units { Channel, Generation, Id, Instant, Name, Width, max_channels }
+import ./units { Channel, Count, Id, Instant, Name, Width, max_channels, number_mark }
 
 // Each block takes up to 1.5 KB besides its samples, until its change is on disk.
 const max_blocks_per_change = 2 * max_channels
@@ -22,18 +22,22 @@ pub type State {
   chunks: store.Table<(Id, Instant), Chunk, store.OnDisk> = store.Table(),
   blocks: store.Table<(Id, Instant, Channel), Block, store.OnDisk> = store.Table(),
 
-  // A name that isn't here is in its first generation. `units.numbering` has the next id's number.
-  generations: store.Table<Text, Generation, store.OnDisk> = store.Table(),
+  // How many times each name has been freed, by deleting or renaming its recording, and under
+  // `created_key`, how many recordings have been created. Saved data has both in this one table.
+  counters: store.Table<Text, Count, store.OnDisk> = store.Table(),
 
-  // The recordings' ids, by their present names. One that an earlier version created is here only
-  // if it has been renamed, since otherwise its name is in its id.
-  renamed: store.Table<Text, Id, store.OnDisk> = store.Table(),
+  // Each recording's id, by its present name. state_earlier_versions.stet has the one exception.
+  ids: store.Table<Text, Id, store.OnDisk> = store.Table(),
 
   // The deleted recordings that aren't yet cleared away.
   deletions: store.Table<Id, Deletion, store.OnDisk> = store.Table(),
 }
 
-pub State is store.Tables
+// These two keep their old names on disk, or the data that's already saved wouldn't open.
+pub State is store.Tables {
+  counters as "generations"
+  ids as "renamed"
+}
 
 pub const database = saved_state.Database<State>.new()
 
@@ -90,22 +94,22 @@ pub State is saved_state.Stored {
     tx.guard_rule("as many samples are stored as were decoded", after.lost_bytes(before) == 0)
 
     if not tx.skips_proof {
-      proved require if before.has_right_new_names() { after.has_right_new_names() }
+      proved require if before.has_sound_ids() { after.has_sound_ids() }
 
       // No change, even one that's added later, alters what's stored for a complete instant,
       // unless the whole recording is gone.
-      proved require if before.has_right_new_names() {
+      proved require if before.has_sound_ids() {
         every id: Id { after.extends(id, before) or after.is_gone(id) }
       }
 
       // Nor does any bring a deleted recording back.
-      proved require if before.has_right_new_names() {
+      proved require if before.has_sound_ids() {
         every id: Id { after.is_gone(id) or not before.is_gone(id) }
       }
 
       // Nor does any leave a recording with no name or with two, or rename one that's open.
       proved require if before.has_right_names() { after.has_right_names() }
-      proved require if before.has_right_new_names() {
+      proved require if before.has_sound_ids() {
         every name: Name { after.respects_name(name, before) }
       }
     }
@@ -147,7 +151,7 @@ fn State.complete_until(self, id: Id) -> Instant {
 // ## Uploading
 
 pub fn State.create(edit self, name: Name, width: Width) {
-  spec id = Id.numbered((old self).generation(units.numbering))
+  spec id = Id.numbered((old self).counter(created_key))
 
   claim succeeds == ((old self).progress((old self).current_id(name)) is none)
   claim if succeeds {
@@ -177,10 +181,9 @@ pub fn State.create(edit self, name: Name, width: Width) {
   claim if (old self).has_right_names() { @has_right_names() }
 
   if @recordings.has(@id_of(name)) { fail Rejection.exists }
-  number = @generations.get(units.numbering) else 0
-  @generations.put(units.numbering, number + 1)
-  @recordings.insert(Id.numbered(number), Recording(width))
-  @renamed.insert(name, Id.numbered(number))
+  new_id = @take_next_id()
+  @recordings.insert(new_id, Recording(width))
+  @ids.insert(name, new_id)
 }
 
 // Returns the number of bytes that the recording now has.

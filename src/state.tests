@@ -53,10 +53,10 @@ test "blocks stay small when there's only one channel" {
 }
 
 // The store keeps some of its keys in memory, and so more of them as it grows.
-test "a recording's keys are short, whatever its name" (size: u8, generation: Generation) {
+test "a recording's keys are short, whatever its name" (size: u8, times_freed: Count) {
   name = Name("n".repeat(1 + size % 200))
   var state = State.new()
-  state.generations.put(name, generation)
+  state.counters.put(name, times_freed)
   state.create(name, 2)
   expect Text(state.id_of(name)).size <= 8
 }
@@ -120,17 +120,17 @@ test "recordings are listed 100 at a time" {
 }
 
 fn create_as_earlier_version(edit state: State, name: Name) {
-  state.recordings.insert(state.own_id(name), Recording(2))
+  state.recordings.insert(state.earlier_version_id(name), Recording(2))
 }
 
-test "names are listed in order, whatever their generations, and whichever version made them" (
-  generations: [Generation; 6],
+test "names are listed in order, however often they were freed and whichever version made them" (
+  times_freed: [Count; 6],
   are_earlier: [Bool; 6],
 ) {
   names: List<Name> = ["-", "dis", "dish", "dish-", "dish-1", "dish1"]
   var state = State.new()
   for i, name in names {
-    state.generations.put(name, generations[i])
+    state.counters.put(name, times_freed[i])
     if are_earlier[i] { create_as_earlier_version(edit state, name) } else { state.create(name, 2) }
   }
 
@@ -146,7 +146,7 @@ fn add_finished(edit state: State, name: Name) {
 
 type Number = Int where 0 <= it < 400
 
-test "each page has the next 100 names, however many are new" (
+test "each page has the next 100 names, however many have been renamed" (
   moves: List<(Number, Number, Number)>,
   last: Number,
 ) {
@@ -188,7 +188,7 @@ test "the next batch is the recording's first that ends after the instant" (
 ) {
   ids = each(
     [Id("dis"), Id("dish"), Id("dish-"), Id("dish2")],
-    [Id("dish"), Id.for_name("dish", 1), Id.for_name("dish", 10), Id("dish-")],
+    [Id("dish"), Id.from_first_name("dish", 1), Id.from_first_name("dish", 10), Id("dish-")],
     [Id("zzz"), Id.numbered(1), Id.numbered(10), Id.numbered(2)],
   )
   ends: List<Instant> = [1, 255, 256, Int.max_value()]

@@ -1,5 +1,5 @@
-// Deleting a recording takes one small change, which moves its name on to the next generation.
-// Nothing reads its samples after that, and they're cleared away a little at a time.
+// Deleting a recording takes one small change, which frees its name. Nothing reads its samples
+// after that, and they're cleared away a little at a time.
 part of state
 
 // A chunk of very short runs takes hundreds of KB in memory.
@@ -32,7 +32,7 @@ pub fn State.delete(edit self, name: Name, size: Size, checksum: u32) {
   }
 
   claim if fails { identical(self, old self) }
-  claim if succeeds and (old self).has_right_new_names() { @is_gone(deleted) }
+  claim if succeeds and (old self).has_sound_ids() { @is_gone(deleted) }
   claim if succeeds { @deletions.row(deleted) is not none }
 
   // No other recording changes, or loses its name.

@@ -21,37 +21,43 @@ spec fn State.is_next_batch(self, id: Id, instant: Instant, found: Instant?) -> 
   }
 }
 
-spec fn State.generation(self, name: Text) -> Generation { @generations.row(name) else 0 }
+spec fn State.counter(self, key: Text) -> Count { @counters.row(key) else 0 }
 
+// The name is free if there's no recording under this id.
 pub spec fn State.current_id(self, name: Name) -> Id {
-  @renamed.row(name) else Id.for_name(name, @generation(name))
+  @ids.row(name) else Id.from_first_name(name, @counter(name))
 }
 
 pub spec fn State.progress(self, id: Id) -> Recording? { @recordings.row(id) }
 
-// The name that the id was made from has moved on, so no new recording will get it.
-spec fn State.is_used_up(self, id: Id) -> Bool { id.generation() < @generation(id.name()) }
+// No new recording will get this id, and no name leads to it except through `ids`.
+spec fn State.is_used_up(self, id: Id) -> Bool {
+  if id.prefix() == number_mark { return id.number() < @counter(created_key) }
+
+  // It's an earlier version's, and the name that it was made from has been freed since.
+  id.number() < @counter(id.prefix())
+}
 
 // The recording has been deleted, for good.
 pub spec fn State.is_gone(self, id: Id) -> Bool { @progress(id) is none and @is_used_up(id) }
 
 // Each recording has exactly one name.
 spec fn State.has_right_names(self) -> Bool {
-  @has_right_new_names()
+  @has_sound_ids()
     and every id: Id {
       @progress(id) is none or any name: Name { @current_id(name) == id }
     }
     and every name: Name, other: Name { name == other or @current_id(name) != @current_id(other) }
 }
 
-// Each new name leads to a recording of its own. That's true of any data that has never had a
-// renaming, and every change keeps it true.
-spec fn State.has_right_new_names(self) -> Bool {
+// Each name in `ids` leads to a recording of its own. That's true while the table is empty, and
+// every change keeps it true.
+spec fn State.has_sound_ids(self) -> Bool {
   every name: Name {
-    if @renamed.row(name) is some(id) {
+    if @ids.row(name) is some(id) {
       @progress(id) is not none
         and @is_used_up(id)
-        and every other: Name { other == name or @renamed.row(other) != some(id) }
+        and every other: Name { other == name or @ids.row(other) != some(id) }
     }
   }
 }
@@ -63,7 +69,7 @@ spec fn State.respects_name(self, name: Name, before: State) -> Bool {
   @current_id(name) == id or @is_gone(id) or (earlier.is_finished and @has_same_rows(id, before))
 }
 
-// The name leads to nothing that the next recording could inherit.
+// The name leads to no recording, and to no samples.
 spec fn State.is_free(self, name: Name) -> Bool {
   @progress(@current_id(name)) is none and @has_no_samples(@current_id(name))
 }
@@ -171,8 +177,8 @@ spec fn State.blocks_fit(self, id: Id, width: Width, until: Instant) -> Bool {
 
 // Every name has the id that it had, and only this recording has changed.
 pub spec fn State.differs_only_in(self, id: Id, before: State) -> Bool {
-  identical(@generations, before.generations)
-    and identical(@renamed, before.renamed)
+  identical(@counters, before.counters)
+    and identical(@ids, before.ids)
     and @has_same_others(id, before)
 }
 

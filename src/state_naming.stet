@@ -1,21 +1,36 @@
-// Which recording each name leads to. A recording keeps the id that it was created with, so
+// Which recording each name leads to. A recording gets the next number as its id and keeps it, so
 // renaming it takes one small change, which touches none of its rows and disturbs no read.
 part of state
 
 const names_per_page = 100
 
-// The id of the recording that has this name. If none has, it's one that none will ever have.
-pub fn State.id_of(self, name: Name) -> Id { @renamed.get(name) else @own_id(name) }
+// Where `counters` has the number of recordings that have been created. It can't be a name.
+const created_key = number_mark
 
-// The id that an earlier version's CREATE would have given, in the name's present generation.
-fn State.own_id(self, name: Name) -> Id { Id.for_name(name, @generations.get(name) else 0) }
+fn State.take_next_id(edit self) -> Id {
+  number = @counters.get(created_key) else 0
+  @counters.put(created_key, number + 1)
+  Id.numbered(number)
+}
 
-// Which recording a piece is for, if its name had the id `earlier` when its line was read. If the
-// name was free then, it's the first that has been created with it since, while that's open.
-pub fn State.id_for_piece(self, name: Name, earlier: Id) -> Id {
-  if earlier != @own_id(name) { return earlier }
-  id = @id_of(name)
-  if @recordings.get(id)?.is_finished == false { id } else { earlier }
+// The id to look under for the recording that has this name. If the name is free there's nothing
+// under it, and never will be, so whatever is asked of that id fails with `missing`.
+pub fn State.id_of(self, name: Name) -> Id { @ids.get(name) else @earlier_version_id(name) }
+
+// What a piece's name meant when its line was read. It may mean another recording by the time that
+// the bytes are here.
+pub type Tie { name: Name, id: Id, times_freed: Count }
+
+pub fn State.tie(self, name: Name) -> Tie {
+  Tie { name, id: @id_of(name), times_freed: @times_freed(name) }
+}
+
+// A piece stays with the recording that it was tied to. If its name was free, it goes to the first
+// recording that has had that name since, so long as that one is still there and open.
+pub fn State.id_for_piece(self, tie: Tie) -> Id {
+  id = @id_of(tie.name)
+  is_first_since = id != tie.id and @times_freed(tie.name) == tie.times_freed
+  if is_first_since and @recordings.get(id)?.is_finished == false { id } else { tie.id }
 }
 
 pub fn State.rename(edit self, old_name: Name, new_name: Name) {
@@ -36,7 +51,7 @@ pub fn State.rename(edit self, old_name: Name, new_name: Name) {
   }
 
   // Nothing changes but these two names, and no recording is lost or doubled.
-  claim identical(self, State { ..old self, generations: @generations, renamed: @renamed })
+  claim identical(self, State { ..old self, counters: @counters, ids: @ids })
   claim every other: Name {
     other == old_name or other == new_name or @current_id(other) == (old self).current_id(other)
   }
@@ -47,29 +62,17 @@ pub fn State.rename(edit self, old_name: Name, new_name: Name) {
   if not @recording(id).is_finished { fail Rejection.open }
   if @recordings.has(@id_of(new_name)) { fail Rejection.exists }
   @free_name(old_name)
-  @renamed.insert(new_name, id)
+  @ids.insert(new_name, id)
 }
 
-// Moves the name on to an id that no recording has had.
 fn State.free_name(edit self, name: Name) {
-  @renamed.remove(name)
-  @generations.put(name, (@generations.get(name) else 0) + 1)
+  @ids.remove(name)
+  @counters.put(name, @times_freed(name) + 1)
 }
+
+fn State.times_freed(self, name: Name) -> Count { @counters.get(name) else 0 }
 
 pub fn State.names_after(self, last: Name?) -> List<Text> {
-  new_names = @renamed.all().after(last).limit(names_per_page).keys()
-
-  // The rest are an earlier version's. Any that's been renamed is still in its first name's place,
-  // and has to be passed over. Stopping where the page ends keeps every page from passing over the
-  // same ones.
-  var first_names = List<Text>()
-  unnumbered = @recordings.all().before(Id(units.numbering))
-  for row in unnumbered.after(last.map(name => Id.just_after(name))) {
-    name = Name(row.key().name())
-    earlier = first_names.size + new_names.partition_point(new_name => new_name < name)
-    if earlier >= names_per_page { break }
-    if row.key() == @own_id(name) { first_names.push(name) }
-  }
-
-  (first_names + new_names).sorted().first_items(names_per_page)
+  names = @ids.all().after(last).limit(names_per_page).keys()
+  (names + @earlier_version_names(last, names)).sorted().first_items(names_per_page)
 }

@@ -93,12 +93,11 @@ fn respond(edit connection: listener.Connection, request: Request) {
       connection.send("OK\n")
     }
     :piece(name, offset, size, checksum) => {
-      // The name may have passed to another by the time that the bytes are here.
-      earlier_id = saved_id(name)
+      tie = read_patiently(state => state.tie(name))
       received = with_room_for(size, () => {
         bytes = tasks.limit_waits(max_transfer_time, () => connection.read_exact(size))
         piece = Piece { offset, checksum, bytes }
-        id = read_patiently(state => state.id_for_piece(name, earlier_id))
+        id = read_patiently(state => state.id_for_piece(tie))
         save_once_caught_up(id, state => state.add_piece(id, piece))
       })
 

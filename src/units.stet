@@ -18,34 +18,37 @@ fn is_name(text: Str) -> Bool {
     and text.bytes.all(c => c is 'a'..='z' | 'A'..='Z' | '0'..='9' | '-' | '_' | '.')
 }
 
-// The number of times that a name has been freed, by deleting or renaming its recording.
-pub type Generation = Int where 0 <= it
+pub type Count = Int where 0 <= it
 
 // What a recording is stored under. A name may change, or pass to another recording, but an id
 // never does. It's short, since it's in every block's key and the store keeps some keys in memory.
 pub type Id = distinct Text
 
-// Recordings are numbered as if they were the generations of this. It sorts after every name.
-pub const numbering = "~"
+// An id is text that begins with this, since it shares its tables with earlier versions' ids. No
+// name has this character, and it sorts after them all.
+pub const number_mark = "~"
 
-pub fn Id.numbered(number: Generation) -> Id {
-  claim result.name() == numbering and result.generation() == number
+// Recordings are numbered in the order that they're created.
+pub fn Id.numbered(number: Count) -> Id {
+  claim result.prefix() == number_mark and result.number() == number
 
-  Id("{numbering} {number}")
+  Id("{number_mark} {number}")
 }
 
-// Earlier versions made the id from the name that the recording was created with, and their rows
-// haven't moved. A space sorts before anything in a name, so these are in their names' order.
-pub fn Id.for_name(name: Name, generation: Generation) -> Id {
-  // So no two recordings ever have the same id.
-  claim result.name() == name and result.generation() == generation
+// An id's two words. No two ids that are made here have both in common.
+pub fn Id.prefix(self) -> Text { Text(self).cut(' ').0 }
 
-  Id(if generation == 0 { name } else { "{name} {generation}" })
+pub spec fn Id.number(self) -> Int { Text(self).cut(' ').1?.parse_digits(10) else 0 }
+
+// ## Earlier versions' ids
+
+// Earlier versions made an id from the name that the recording was created with. A space sorts
+// before anything in a name, so these are in their names' order.
+pub fn Id.from_first_name(name: Name, times_freed: Count) -> Id {
+  claim result.prefix() == name and result.number() == times_freed
+
+  Id(if times_freed == 0 { name } else { "{name} {times_freed}" })
 }
 
-// This sorts after all of the name's ids, and before those of any later name.
+// This sorts after all of the ids that were made from the name, and before any later name's.
 pub fn Id.just_after(name: Name) -> Id { Id("{name}!") }
-
-pub fn Id.name(self) -> Text { Text(self).cut(' ').0 }
-
-pub spec fn Id.generation(self) -> Int { Text(self).cut(' ').1?.parse_digits(10) else 0 }
