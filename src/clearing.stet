@@ -5,9 +5,8 @@
 // recording whose blocks are near any damage is passed over, until a restart may have mended that.
 import error
 import tasks
-import server/store
-import ./changes
 import ./state { State, database }
+import ./storage
 import ./units { Id }
 
 // Space comes back at the end of each round, so a huge recording's comes about 1 GiB at a time.
@@ -33,7 +32,7 @@ fn run_round(edit survey: Survey) {
   news = database.watch(state => not state.next_deletions(1, survey.passed_over).is_empty())
   if not news.key.wait_until(() => news.is_due()) { return }
 
-  var ids = read(state => state.next_deletions(changes_per_round, survey.passed_over))
+  var ids = storage.read(state => state.next_deletions(changes_per_round, survey.passed_over))
   var cleared = 0, has_changed = false
   for _ in 0..changes_per_round {
     id = copy ids.get(cleared) else break
@@ -59,20 +58,20 @@ fn run_round(edit survey: Survey) {
 // Reads all of the recording's blocks and those within reach, and fails if any is damaged. Returns
 // those of `ids` that this has covered, since many small recordings may lie together.
 fn read_around(id: Id, ids: [Id]) -> List<Id> {
-  var key = read(state => state.first_block(id)) else return [id]
-  _ = read(state => state.read_before(key))
-  while key.0 == id { key = read(state => state.read_after(key)) else return ids }
+  var key = storage.read(state => state.first_block(id)) else return [id]
+  _ = storage.read(state => state.read_before(key))
+  while key.0 == id {
+    key = storage.read(state => state.read_after(key)) else return ids
+  }
 
-  _ = read(state => state.read_after(key))
+  _ = storage.read(state => state.read_after(key))
   ids.filter(other => other < key.0)
 }
-
-fn read<T: Copy + Owned>(f: fn(State) -> T) -> T { store.read_state(database.state(), f) }
 
 // Rests for twice as long as the change took, so that uploads and reads get most of the time.
 fn save_and_rest<T: Copy + Owned>(apply: fn(edit State) -> T) -> T {
   began = Clock.monotonic()
-  outcome = changes.save(makes_room: true, apply)
+  outcome = storage.change(makes_room: true, apply)
   _ = tasks.sleep((Clock.monotonic() - began) * 2)
   outcome
 }

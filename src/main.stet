@@ -10,10 +10,10 @@ import server/listener
 import server/saved_state
 import server/saved_state_disk
 import ./access
-import ./changes
 import ./clearing
 import ./places { AnalystPlaces, Places }
 import ./state { database }
+import ./storage
 import ./talk
 
 // The least is what the largest pieces and batches need, once the store's caches are full.
@@ -33,7 +33,7 @@ claim never uses state.State.delete except [talk.respond]
 claim never uses state.State.rename except [talk.respond]
 
 // Any other change would end its connection, or the server, if it met damage or lacked memory.
-claim never uses saved_state.Database.change except [changes.save]
+claim never uses saved_state.Database.change except [storage.change]
 
 fn run_listener(address: net.Address, listener_options: listener.Options, tokens: access.Tokens) {
   with AnalystPlaces = Places(listener_options.effective_max_connections()) {

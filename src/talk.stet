@@ -2,45 +2,28 @@
 // only what's on disk.
 import error
 import net
-import runtime
 import tasks
 import server/listener
-import server/slots
-import server/store
 import ./access { Role, Tokens }
-import ./changes
 import ./places { AnalystPlaces, Place }
 import ./protocol { Request }
+import ./rationing
 import ./reading { Cursor }
 import ./recording { Piece, Recording }
 import ./rejection { Rejection }
-import ./state { State, database }
-import ./units { Id, Name }
+import ./state { State }
+import ./storage
+import ./units { Name }
+import ./writing
 
 const max_line_size = 1_024
 
-// A change may hold a whole batch in memory until it's on disk, so only a few are let in at once.
-const max_changes = 2
-const max_wait_for_change = 30s
-
-// A piece is in memory while it waits for its change, and the budget has no room for a large one
-// from every connection. So only some are read at once, and the rest stay in the network.
-const max_small_piece_size = 64 << 10
-const max_large_pieces = 16
-const max_wait_for_room = 90s  // This outlasts a sender who has gone silent.
-const max_transfer_time = 2m   // This begins when the wait ends.
-
-// The store's memory rises and falls as it writes its files, so what doesn't fit now soon may.
-const max_wait_for_memory = 1m
-const memory_retry_delay = 100ms
-
-// Where the store has left little memory, the pieces that wait could take all that a change needs.
-const max_large_pieces_when_short = 4
+const max_transfer_time = 2m  // This begins once there's room for the piece.
 
 pub const options: listener.Options = listener.Options {
   idle_timeout: 10m,
   read_timeout: 1m,
-  request_read_timeout: max_wait_for_room + max_transfer_time,
+  request_read_timeout: rationing.max_wait_for_room + max_transfer_time,
   shutdown_timeout: 8s,
   memory_per_connection: 2 * protocol.max_piece_size,  // a piece, and a copy for its change
 }
@@ -89,40 +72,32 @@ fn respond(edit connection: listener.Connection, request: Request) {
   match request {
     :auth(_) => connection.send("OK\n")
     :create(name, width) => {
-      save(state => state.create(name, width))
+      writing.save(state => state.create(name, width))
       connection.send("OK\n")
     }
     :piece(name, offset, size, checksum) => {
-      tie = read_patiently(state => state.tie(name))
-      received = with_room_for(size, () => {
-        bytes = tasks.limit_waits(max_transfer_time, () => connection.read_exact(size))
-        piece = Piece { offset, checksum, bytes }
-        id = read_patiently(state => state.id_for_piece(tie))
-        save_once_caught_up(id, state => state.add_piece(id, piece))
-      })
-
+      received = receive_piece(edit connection, name, offset, size, checksum)
       connection.send("OK {received}\n")
     }
     :finish(name, size, checksum) => {
-      id = saved_id(name)
-      save_once_caught_up(id, state => state.finish(id, size, checksum))
+      writing.finish(name, size, checksum)
       connection.send("OK\n")
     }
     :delete(name, size, checksum) => {
-      save(makes_room: true, state => state.delete(name, size, checksum))
+      writing.save(makes_room: true, state => state.delete(name, size, checksum))
       connection.send("OK\n")
     }
     :rename(old_name, new_name) => {
-      save(state => state.rename(old_name, new_name))
+      writing.save(state => state.rename(old_name, new_name))
       connection.send("OK\n")
     }
     :status(name) => connection.send(protocol.status_line(saved_recording(name)))
     :list(after) => {
-      names = store.read_state(database.state(), state => state.names_after(after))
+      names = storage.read(state => state.names_after(after))
       connection.send(protocol.list_line(names))
     }
     :usage => {
-      usage = store.read_state(database.state(), state => state.usage())
+      usage = storage.read(state => state.usage())
       connection.send("OK {usage.recordings} {usage.bytes} {usage.clearing}\n")
     }
     :channels(name) => {
@@ -130,9 +105,7 @@ fn respond(edit connection: listener.Connection, request: Request) {
       connection.send(protocol.list_line(channels))
     }
     :read(name, channel, from, to) => {
-      cursor = store.read_state(database.state(), state => {
-        reading.begin(state, state.id_of(name), channel, from, to)
-      })
+      cursor = storage.read(state => { reading.begin(state, state.id_of(name), channel, from, to) })
 
       send_channel(edit connection, cursor)
     }
@@ -141,78 +114,28 @@ fn respond(edit connection: listener.Connection, request: Request) {
   connection.flush()  // so that this reply doesn't wait while the next request is saved
 }
 
-// Waits until a piece of this size may be held in memory, and then receives it.
-fn with_room_for<E>(size: Int, receive: fn() -> Size fails E) -> Size {
-  if size <= max_small_piece_size { return receive() }
-  slots.run_when_free("large pieces", () => {
-    if is_memory_short() { max_large_pieces_when_short } else { max_large_pieces }
-  }, max_wait_for_room, receive) else fail listener.EndReason.full
-}
-
-fn is_memory_short() -> Bool {
-  runtime.read(:memory_limit) is some(limit)
-    and runtime.read(:memory_long_lived) is some(held)
-    and held > limit / 5 * 3
-}
-
-// Waits for its turn to call `changes.save`.
-fn save<T: Copy + Owned>(
-  makes_room: Bool = false,
-  apply: fn(edit State) -> T fails Rejection,
-) -> T {
-  when_memory_allows(() => {
-    slots.run_when_free(
-      "changes",
-      () => if is_memory_short() { 1 } else { max_changes },
-      max_wait_for_change,
-      () => changes.save(makes_room, apply),
-    ) else fail listener.EndReason.full
+// Returns the number of bytes that the recording then has.
+fn receive_piece(
+  edit connection: listener.Connection,
+  name: Name,
+  offset: Size,
+  size: protocol.PieceSize,
+  checksum: u32,
+) -> Size {
+  tie = writing.tie(name)
+  rationing.with_room_for(size, () => {
+    bytes = tasks.limit_waits(max_transfer_time, () => connection.read_exact(size))
+    writing.add_piece(tie, Piece { offset, checksum, bytes })
   })
 }
 
-// Tries again for as long as it's only memory that's lacking, and nothing has been saved.
-fn when_memory_allows<T: Owned>(
-  attempt: fn() -> T fails Rejection | listener.EndReason | error.Error,
-) -> T {
-  deadline = Clock.monotonic() + max_wait_for_memory
-  loop {
-    {
-      return attempt()
-    } catch error.Error { cause: :no_memory, effect, .. } {
-      may_retry = effect is :not_applied and Clock.monotonic() < deadline
-      if not may_retry or tasks.sleep(memory_retry_delay) is not :woke {
-        fail listener.EndReason.full
-      }
-    }
-  }
-}
-
-// First rearranges any batches that the recording's last piece left, so that they can't pile up.
-fn save_once_caught_up<T: Copy + Owned>(id: Id, apply: fn(edit State) -> T fails Rejection) -> T {
-  loop {
-    outcome = save(state => {
-      if not state.is_behind(id) { return some(apply(edit state)) }
-      state.catch_up(id)
-      none
-    })
-
-    if outcome is some(value) { return value }
-  }
-}
-
-fn saved_id(name: Name) -> Id { read_patiently(state => state.id_of(name)) }
-
-fn read_patiently<T: Copy + Owned>(read: fn(State) -> T) -> T {
-  when_memory_allows(() => store.read_state(database.state(), read))
-}
-
 fn saved_recording(name: Name) -> Recording {
-  store.read_state(database.state(), state => state.recording(state.id_of(name)))
+  storage.read(state => state.recording(state.id_of(name)))
 }
 
 fn send_channel(edit connection: listener.Connection, take cursor: Cursor) {
   while not cursor.is_done() {
-    excerpt = store.read_state(database.state(), state => cursor.next_excerpt(state))
+    excerpt = storage.read(state => cursor.next_excerpt(state))
     var reply = List<u8>()
     for part in cursor.move_past(excerpt) { protocol.add_part(edit reply, part) }
 

@@ -1,13 +1,22 @@
-// Makes every change to the store. A change is stopped if it meets a damaged row or memory runs
-// short, so each runs in a task of its own, and that fails only the change.
+// Reads and changes the store. These make one try, and fail at once if they meet a damaged row or
+// memory runs short. Each runs in a task of its own, so that fails nothing else.
+//
+// That's enough for clearing, which tries again by itself, and for a request that only reads, which
+// gets ERR down and loses nothing by being sent again. A write has to wait, as writing.stet does.
 import error
 import tasks
 import server/rules
+import server/store
 import ./state { State, database }
+
+// Sees only what's on disk.
+pub fn read<T: Copy + Owned, E: Copy + Owned>(look: fn(State) -> T fails E) -> T {
+  store.read_state(database.state(), look)
+}
 
 // Makes one change, and waits until it's on disk. If `apply` fails, its edits are discarded.
 // A change that `makes_room` is allowed even when the disk is full.
-pub fn save<T: Copy + Owned, E: Copy + Owned>(
+pub fn change<T: Copy + Owned, E: Copy + Owned>(
   makes_room: Bool,
   apply: fn(edit State) -> T fails E,
 ) -> T {
