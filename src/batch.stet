@@ -11,9 +11,6 @@ pub data Limits {
 
   // A change that has saved this many blocks begins no more batches.
   new_blocks: Size = max_channels,
-
-  // A change that has cleared away this many bytes of a deleted recording's blocks stops there.
-  cleared: Size = 4 << 20,
 }
 
 // Roughly what each of these takes besides its samples. Counting them keeps the batch small even if

@@ -150,7 +150,7 @@ test "however uploads, reads, renaming, deleting and clearing mix, a recording i
   steps: [(Bool, Step); 90],
   block_limit: u8,
 ) {
-  limits = Limits { block: block_limit, cleared: 1 }  // Clearing takes one block at a time.
+  limits = Limits { block: block_limit }
   var state = State.new(), known = Map<Name, Known>(), readers = List<Reader>()
   for number, (is_first, step) in steps {
     name: Name = if is_first { "dish" } else { "dish-1" }
@@ -181,7 +181,8 @@ test "however uploads, reads, renaming, deleting and clearing mix, a recording i
         change(edit state, draft => draft.delete(name, live.received, checksum))
       }
       :clear => for id in state.next_deletions(2) {
-        change(edit state, draft => if draft.clear_some(id, limits) { draft.forget(id) })
+        // It takes one block at a time.
+        change(edit state, draft => if draft.clear_some(id, max_bytes: 1) { draft.forget(id) })
       }
       :begin_read(pick) => if known.get(name) is some(began_on) {
         channel = Channel(model.drawn_channels[pick])

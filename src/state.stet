@@ -20,7 +20,7 @@ const max_blocks_per_change = 2 * max_channels
 pub type State {
   recordings: store.Table<Id, Recording, store.OnDisk> = store.Table(),
   chunks: store.Table<(Id, Instant), Chunk, store.OnDisk> = store.Table(),
-  blocks: store.Table<(Id, Instant, Channel), Block, store.OnDisk> = store.Table(),
+  pub readonly blocks: store.Table<(Id, Instant, Channel), Block, store.OnDisk> = store.Table(),
 
   // How many times each name has been freed, by deleting or renaming its recording, and under
   // `created_key`, how many recordings have been created. Saved data has both in this one table.

@@ -1,4 +1,5 @@
 import crc
+import ./damage
 import ./model { Period, Pick, Rig }
 
 const dish = Id.numbered(0)
@@ -105,11 +106,11 @@ test "looking for damage reads 64 MiB or so on either side, whoever's blocks the
   }
 
   count = (64 << 20).ceil_div(block.size())
-  (earlier_id, earlier, _) = state.read_before((Id("b"), 0, 0)) else panic("there are some")
-  (later_id, later, _) = state.read_after((Id("a"), 1_499, 0)) else panic("there are some")
+  (earlier_id, earlier, _) = damage.read_before(state, (Id("b"), 0, 0)) else panic("there are some")
+  (later_id, later, _) = damage.read_after(state, (Id("a"), 1_499, 0)) else panic("there are some")
   expect (earlier_id, later_id) == (Id("a"), Id("b"))
   expect count - 2 <= 1_500 - earlier <= count and count - 2 <= later + 1 <= count
-  expect state.read_after((Id("b"), 1_499, 0)) is none
+  expect damage.read_after(state, (Id("b"), 1_499, 0)) is none
 }
 
 test "recordings are listed 100 at a time" {

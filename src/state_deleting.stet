@@ -2,20 +2,14 @@
 // after that, and they're cleared away a little at a time.
 part of state
 
+// A change that has cleared away this many bytes of blocks stops there.
+const bytes_per_change = 4 << 20
+
 // A chunk of very short runs takes hundreds of KB in memory.
 const chunks_per_change = 16
 
 // Roughly what a removed block takes besides its samples, until its change is on disk.
 const block_overhead = 2_048
-
-// The store keeps about 32 MiB of rows in each file, and rewrites whole files to give space back.
-// So it may have to read this many bytes of blocks on either side of those that were removed.
-const reach = 64 << 20
-
-// Roughly what a block takes on disk besides its samples.
-const key_size = 32
-
-pub type BlockKey = (Id, Instant, Channel)
 
 // What the client said that it was deleting.
 data Deletion { size: Size, checksum: u32 }
@@ -57,33 +51,8 @@ pub fn State.next_deletions(self, most: Size, passed_over: Set<Id> = Set()) -> L
   ids.filter(id => not passed_over.has(id)).first_items(most)
 }
 
-pub fn State.first_block(self, id: Id) -> BlockKey? {
-  @blocks.all().under(id).limit(1).keys().first()
-}
-
-// These two read the blocks within reach, whoever's they are, only to meet any damage. They return
-// the furthest one's key.
-pub fn State.read_before(self, key: BlockKey) -> BlockKey? {
-  read_within_reach(@blocks.all().before(key).reversed())
-}
-
-pub fn State.read_after(self, key: BlockKey) -> BlockKey? {
-  read_within_reach(@blocks.all().after(key))
-}
-
-fn read_within_reach(take rows: store.Iter<BlockKey, Block, store.OnDisk>) -> BlockKey? {
-  var last: BlockKey? = none, size = 0
-  for row in take rows {
-    size += key_size + row.read(block => block.size_in_memory())
-    last = row.key()
-    if size >= reach { break }
-  }
-
-  last
-}
-
 // Removes some of a deleted recording's samples, and returns whether none are left.
-pub fn State.clear_some(edit self, id: Id, limits: Limits = Limits {}) -> Bool {
+pub fn State.clear_some(edit self, id: Id, max_bytes: Size = bytes_per_change) -> Bool {
   // Only a deleted recording loses anything, even if a later one has its name.
   claim @differs_only_in(id, old self) and identical(@recordings, old @recordings)
   claim every other: Id { @extends(other, old self) }
@@ -91,17 +60,17 @@ pub fn State.clear_some(edit self, id: Id, limits: Limits = Limits {}) -> Bool {
 
   if @recordings.has(id) { panic("only a deleted recording is cleared") }
 
-  count = @blocks_per_change(id, limits)
+  count = @blocks_per_change(id, max_bytes)
   if not @blocks.remove_range(:under(id), count).is_empty() { return false }
   @chunks.remove_range(:under(id), chunks_per_change).is_empty()
 }
 
 // Blocks range from one byte to 128 KiB, so this goes by the sizes of those that are next.
-fn State.blocks_per_change(self, id: Id, limits: Limits) -> Int {
+fn State.blocks_per_change(self, id: Id, max_bytes: Size) -> Int {
   var count = 1, size = 0
   for row in @blocks.all().under(id) {
     size += block_overhead + row.read(block => block.size_in_memory())
-    if size >= limits.cleared { break }
+    if size >= max_bytes { break }
     count += 1
   }
 
