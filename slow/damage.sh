@@ -1,12 +1,5 @@
 #!/bin/sh
-# Runs test/damage.py with its full waits. It also builds the last version that exited when it met
-# damage, so the gate leaves it out. Run `stet build` first.
-set -e
-project=$(cd "$(dirname "$0")/.." && pwd)
-folder=$(mktemp -d)
-trap 'rm -rf "$folder"' EXIT
-cd "$folder"
-git -C "$project" archive --prefix=earlier/ 43a44b3 | tar x
-(cd earlier && stet build)
-PROGRAM=${PROGRAM:-$project/tmp/main} PORT=${PORT:-7400} \
-  python3 -u "$project/test/damage.py" "$folder/earlier/tmp/main"
+# Runs test/damage.py with all of its cases and its full waits.
+. "$(dirname "$0")/setup"
+build_earlier 43a44b3  # This is the last version that exited when it met damage.
+run damage.py

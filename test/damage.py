@@ -1,22 +1,19 @@
 #!/usr/bin/env python3
 """Flips bits of the samples on disk, and checks what the server does with the rest.
 
-slow/damage.sh passes the path of the last build that exited when it met damage, to make a folder
-that's already in that state. Only then does it run the longest case, with full waits and draws."""
+slow/damage.sh adds the longest case, full waits and more draws. Its earlier program is the last one
+that exited when it met damage, to make a folder that's already in that state."""
 import io
 import itertools
 import pathlib
 import random
 import shutil
-import sys
 import time
 
-from support.harness import connect, refusal, running_server, sideways, wait_until_cleared
-
-EARLIER_PROGRAM = sys.argv[1] if len(sys.argv) > 1 else None
-MIB = 1 << 20
-FOREVER = (1 << 63) - 1
-SHORT = sideways.run_header(0, 3, [2]) + b"xyz"
+from support.harness import (
+    EARLIER_PROGRAM, FOREVER, IS_FULL_SIZE, MIB, SHORT, column, connect, cut, disk_mib, refusal,
+    running_server, sideways, upload_open, wait_until_cleared,
+)
 
 
 class Recording:
@@ -32,13 +29,10 @@ class Recording:
         return io.BytesIO(self.header + self.frames)
 
     def upload_and_leave_open(self):
-        rig, file, offset = connect(), self.file(), 0
-        rig.call(f"CREATE {self.name} 2")
-        while piece := file.read(MIB):
-            offset = rig.send_piece(self.name, offset, piece)
+        upload_open(connect(), self.name, cut(self.header + self.frames))
 
     def samples(self, channel):
-        return memoryview(self.frames).cast("H")[channel::self.channels].tobytes()
+        return column(self.frames, channel, self.channels)
 
     def read(self, channel):
         """Returns the error that ended the read, if any. What came before it has to be exact."""
@@ -50,14 +44,10 @@ class Recording:
         return ending
 
 
-def tables():
-    return list(pathlib.Path("data/store").glob("*.table"))
-
-
 def flip_a_bit(samples):
     """Returns the files that had those bytes."""
     damaged = []
-    for path in tables():
+    for path in pathlib.Path("data/store").glob("*.table"):
         contents = path.read_bytes()
         if samples in contents:
             path.write_bytes(contents.replace(samples, bytes([samples[0] ^ 1]) + samples[1:]))
@@ -66,7 +56,7 @@ def flip_a_bit(samples):
 
 
 def expect_to_stay_up(server, seconds):
-    time.sleep(seconds if EARLIER_PROGRAM else 1)
+    time.sleep(seconds if IS_FULL_SIZE else 1)
     assert server.poll() is None, f"the server exited with {server.returncode}"
 
 
@@ -116,8 +106,8 @@ def usage_once_settled():
     return [int(word) for word in usage]
 
 
-def disk_mib():
-    return sum(path.stat().st_size for path in tables()) // MIB
+def is_table(file):
+    return file.endswith(".table")
 
 
 def delete_others_beside_a_damaged_recording():
@@ -143,14 +133,14 @@ def delete_others_beside_a_damaged_recording():
         assert connect().call("USAGE")[:2] == ["0", "0"]
 
     # With other sizes, the store's own merges may reach the damage, as README.md says.
-    print(f"beside damage: {clearing} of 3 still clearing, and {disk_mib()} MiB on disk")
-    assert clearing == 1 and disk_mib() <= 480
+    print(f"beside damage: {clearing} of 3 still clearing, and {disk_mib(is_table)} MiB on disk")
+    assert clearing == 1 and disk_mib(is_table) <= 480
 
     # These are README.md's two ways to restore.
     shutil.copy(pathlib.Path("copy/store", damaged.name), damaged)
     with running_server():
         wait_until_cleared()
-    assert disk_mib() < 10
+    assert disk_mib(is_table) < 10
 
     shutil.rmtree("data")
     shutil.move("copy", "data")
@@ -178,7 +168,7 @@ def damage_anywhere():
     def delete(recording):
         return {refusal(lambda: connect().delete(recording.name, recording.file()))} - {None}
 
-    for seed in range(30 if EARLIER_PROGRAM else 6):
+    for seed in range(30 if IS_FULL_SIZE else 6):
         draw = random.Random(seed)
         shutil.copytree("healthy", "data")
         # Those of `waiting` haven't been rearranged yet.
@@ -204,7 +194,7 @@ for case in [
     damage_anywhere,
     delete_a_damaged_recording,
     *([a_folder_that_stopped_the_earlier_version] if EARLIER_PROGRAM else []),
-    *([delete_others_beside_a_damaged_recording] if EARLIER_PROGRAM else []),
+    *([delete_others_beside_a_damaged_recording] if IS_FULL_SIZE else []),
 ]:
     case()
     shutil.rmtree("data", ignore_errors=True)

@@ -7,11 +7,11 @@ import sys
 import time
 from concurrent.futures import ThreadPoolExecutor
 
-from support.harness import connect, peak_mib, running_server, sideways
+from support.harness import (
+    MIB, column, connect, peak_mib, read_samples, running_server, upload_endless,
+)
 
 NAME, SIZE_MIB = (sys.argv[1], int(sys.argv[2])) if len(sys.argv) > 1 else ("n" * 200, 100)
-MIB = 1 << 20
-FOREVER = (1 << 63) - 1
 
 
 def piece(turn):
@@ -20,14 +20,10 @@ def piece(turn):
 
 def upload(name, channels, mib):
     rig = connect()
-    rig.call(f"CREATE {name} 2")
-    offset = rig.send_piece(name, 0, sideways.run_header(0, FOREVER, range(channels)))
-    for turn in range(mib):
-        offset = rig.send_piece(name, offset, piece(turn))
-
-    last = memoryview(piece(mib - 1)).cast("H")[7::channels]
-    parts = rig.read(name, 7, (mib - 1) * len(last), FOREVER)
-    assert b"".join(part[2] for part in parts) == last.tobytes()
+    upload_endless(rig, name, channels, map(piece, range(mib)))
+    instants_per_piece = MIB // (2 * channels)
+    last = read_samples(rig, name, 7, start=(mib - 1) * instants_per_piece)
+    assert last == column(piece(mib - 1), 7, channels)
 
 
 def one_rig_with_every_channel():

@@ -1,28 +1,23 @@
 #!/usr/bin/env python3
 """Checks that the largest and most awkward loads keep within the smallest memory budget.
 
-The arguments are the size of the long recording in MiB, and the number of rigs whose channels
-change at every instant. slow/memory.sh passes larger ones. Only then is everything deleted at the
-end, since that takes over a minute."""
+slow/memory.sh runs it at full size. Only then is everything deleted at the end, since that takes
+over a minute."""
 import io
 import random
-import sys
 import time
 from concurrent.futures import ThreadPoolExecutor
 
-from support.harness import connect, peak_mib, running_server, sideways, wait_until_cleared
+from support.harness import (
+    FOREVER, IS_FULL_SIZE, MIB, column, connect, delete_request, noisy_pieces, peak_mib,
+    read_samples, refusal, running_server, sideways, upload_endless, wait_until_cleared,
+)
 
 BUDGET_MIB = 256
 CONNECTIONS = 64  # README.md says that this budget allows this many.
-LONG_MIB = int(sys.argv[1]) if len(sys.argv) > 1 else 2 * BUDGET_MIB
-FLICKERING_RIGS = int(sys.argv[2]) if len(sys.argv) > 2 else 8
-MIB = 1 << 20
-FOREVER = (1 << 63) - 1
+LONG_MIB = 10_240 if IS_FULL_SIZE else 2 * BUDGET_MIB
+FLICKERING_RIGS = CONNECTIONS if IS_FULL_SIZE else 8  # Their channels change at every instant.
 noise = random.Random(1).randbytes(MIB)
-
-
-def read_samples(client, name, channel):
-    return b"".join(part[2] or b"" for part in client.read(name, channel, 0, FOREVER))
 
 
 def together(count, work):
@@ -30,9 +25,9 @@ def together(count, work):
         list(pool.map(work, range(count)))
 
 
-def upload_and_read(client, name, width, stream, channel, expected):
+def upload_and_read(client, name, width, stream, channel, expected, may_have_gaps=False):
     client.upload(name, width, io.BytesIO(stream))
-    assert read_samples(client, name, channel) == expected, name
+    assert read_samples(client, name, channel, may_have_gaps=may_have_gaps) == expected, name
 
 
 def connect_all(count):
@@ -40,38 +35,24 @@ def connect_all(count):
     return [connect() for _ in range(count)]
 
 
-def expect_busy():
-    try:
-        connect()
-    except sideways.Refused as refusal:
-        assert refusal.args == ("busy",)
-    else:
-        raise AssertionError("one connection too many was let in")
-
-
-def upload_together(count, name, *upload):
+def upload_together(count, name, *upload, **options):
     rigs = connect_all(count)
     if count == CONNECTIONS:
-        expect_busy()
-    together(count, lambda rig: upload_and_read(rigs[rig], f"{name}-{rig}", *upload))
+        assert refusal(connect) == "busy", "one connection too many was let in"
+    together(count, lambda rig: upload_and_read(rigs[rig], f"{name}-{rig}", *upload, **options))
 
 
 def long_recording():
     rig = connect()
-    rig.call("CREATE long 2")
-    offset = rig.send_piece("long", 0, sideways.run_header(0, FOREVER, range(512)))
-    column = bytearray()
-    for turn in range(LONG_MIB):
-        piece = noise[turn:] + noise[:turn]  # The store would compress pieces that repeat.
-        offset = rig.send_piece("long", offset, piece)
-        column += memoryview(piece).cast("H")[7::512].tobytes()
-    assert read_samples(rig, "long", 7) == column
+    upload_endless(rig, "long", 512, noisy_pieces(1, LONG_MIB))
+    expected = b"".join(column(piece, 7, 512) for piece in noisy_pieces(1, LONG_MIB))
+    assert read_samples(rig, "long", 7) == expected
     assert list(rig.read("long", 512, 0, FOREVER)) == [(0, LONG_MIB * 1024, None)]
 
 
 def analysts_who_follow_an_upload():
     stream = sideways.run_header(0, 32 * 1024, range(512)) + noise * 32
-    column = memoryview(noise).cast("H")[7::512].tobytes() * 32
+    expected = column(noise, 7, 512) * 32
     connect().call("CREATE live 2")
     with ThreadPoolExecutor(1) as rig:
         upload = rig.submit(connect().upload, "live", 2, io.BytesIO(stream), 300_001)
@@ -80,8 +61,8 @@ def analysts_who_follow_an_upload():
             analyst, seen = connect(), b""
             while not upload.done():
                 earlier, seen = seen, read_samples(analyst, "live", 7)
-                assert column.startswith(seen) and len(seen) >= len(earlier)
-            assert read_samples(analyst, "live", 7) == column
+                assert expected.startswith(seen) and len(seen) >= len(earlier)
+            assert read_samples(analyst, "live", 7) == expected
 
         together(3, follow)
         upload.result()
@@ -89,8 +70,8 @@ def analysts_who_follow_an_upload():
 
 def many_rigs_with_the_widest_frames():
     stream = sideways.run_header(0, 32 * 5, range(4096)) + noise * 5
-    column = memoryview(noise).cast("Q")[4095::4096].tobytes() * 5
-    upload_together(CONNECTIONS, "wide", 8, stream, 4095, column)
+    expected = memoryview(noise).cast("Q")[4095::4096].tobytes() * 5
+    upload_together(CONNECTIONS, "wide", 8, stream, 4095, expected)
 
 
 def channels_that_change_at_every_instant():
@@ -99,8 +80,9 @@ def channels_that_change_at_every_instant():
             sideways.run_header(at, at + 1, range(at % 2, 2 * count, 2)) + noise[at:at + count]
             for at in range(length)
         )
-        column = noise[:length:2]
-        upload_together(FLICKERING_RIGS, f"flicker-{count}", 1, stream, 0, column)
+        expected = noise[:length:2]
+        name = f"flicker-{count}"
+        upload_together(FLICKERING_RIGS, name, 1, stream, 0, expected, may_have_gaps=True)
 
 
 def rigs_that_scan_their_electrodes():
@@ -110,8 +92,8 @@ def rigs_that_scan_their_electrodes():
         sideways.run_header(at, at + 1, range(4 * at % 4096, 4 * at % 4096 + 4)) + noise[at:at + 4]
         for at in range(length)
     )
-    longest_name = "scan".ljust(197, "n")  # Every block's key holds it.
-    upload_together(FLICKERING_RIGS, longest_name, 1, stream, 0, noise[:length:1024])
+    longest_name, expected = "scan".ljust(197, "n"), noise[:length:1024]
+    upload_together(FLICKERING_RIGS, longest_name, 1, stream, 0, expected, may_have_gaps=True)
 
 
 def stalled_readers():
@@ -130,8 +112,7 @@ def deleting_it_all():
     [owner] = connect_all(1)
     while names := owner.call("LIST"):
         for name in names:
-            _, received, checksum, *_ = owner.call(f"STATUS {name}")
-            owner.call(f"DELETE {name} {received} {checksum}")
+            owner.call(delete_request(owner, name))
     del owner  # The next load needs every connection.
     many_rigs_with_the_widest_frames()
     rigs_that_scan_their_electrodes()
@@ -148,7 +129,7 @@ with running_server("--memory", str(BUDGET_MIB)) as server:
         channels_that_change_at_every_instant,
         rigs_that_scan_their_electrodes,
         stalled_readers,
-        *([deleting_it_all] if len(sys.argv) > 1 else []),
+        *([deleting_it_all] if IS_FULL_SIZE else []),
     ]:
         began = time.monotonic()
         load()

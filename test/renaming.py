@@ -1,18 +1,17 @@
 #!/usr/bin/env python3
 """Renames a large recording, and checks the time, the disk writes and every sample.
 
-The gate runs it with 64 MiB. slow/renaming.sh runs it with 1 GiB, and passes the path of the last
-build that had no RENAME, to save the recording."""
+The gate runs it with 64 MiB, and slow/renaming.sh with 1 GiB. Its earlier program is the last one
+that had no RENAME, to save the recording."""
 import io
 import random
-import sys
 import time
 
-from support.harness import connect, peak_mib, running_server, sideways
+from support.harness import (
+    EARLIER_PROGRAM, IS_FULL_SIZE, MIB, column, connect, peak_mib, read_samples, running_server,
+    sideways,
+)
 
-EARLIER_PROGRAM = sys.argv[1] if len(sys.argv) > 1 else None
-IS_FULL_SIZE = EARLIER_PROGRAM is not None
-MIB = 1 << 20
 NEW_NAME = "n" * 200
 
 
@@ -43,10 +42,8 @@ with running_server() as server:
     client.rename("large", NEW_NAME)
     seconds = time.monotonic() - began
 
-    samples = memoryview(frames).cast("H")
     for channel in range(512):
-        found = b"".join(part[2] for part in client.read(NEW_NAME, channel, 0, length))
-        assert found == samples[channel::512].tobytes(), channel
+        assert read_samples(client, NEW_NAME, channel) == column(frames, channel, 512), channel
     assert (client.call(f"STATUS {NEW_NAME}"), client.call("USAGE")) == (status, usage)
     assert client.call("LIST") == [NEW_NAME]
     assert peak_mib(server) <= 256

@@ -5,7 +5,7 @@ import itertools
 import random
 import threading
 
-from support.harness import connect, running_server, sideways
+from support.harness import column, connect, running_server, sideways
 
 CHANNELS = 384
 rng = random.Random(1)
@@ -20,7 +20,7 @@ for _ in range(20):
     frames = rng.randbytes((end - start) * len(channels) * 2)
     stream += sideways.run_header(start, end, channels) + frames
     for position, channel in enumerate(channels):
-        samples[channel] += memoryview(frames).cast("H")[position::len(channels)].tobytes()
+        samples[channel] += column(frames, position, len(channels))
         periods[channel].append((start, end))
 
 

@@ -9,10 +9,9 @@ import sys
 import zlib
 from concurrent.futures import ThreadPoolExecutor
 
-from support.harness import connect, refusal, running_server, sideways
-
-MIB = 1 << 20
-FOREVER = (1 << 63) - 1
+from support.harness import (
+    FOREVER, MIB, connect, cut, refusal, running_server, send_pieces, sideways,
+)
 
 
 def upload(rig, name):
@@ -21,11 +20,9 @@ def upload(rig, name):
     channels, piece_size = draw.choice([1, 512, 4096, 4096]), draw.choice([60_000, MIB, MIB])
     recording = sideways.run_header(0, FOREVER, range(channels)) + draw.randbytes(9 * MIB)
     rig.call(f"CREATE {name} 2")
-    for offset in range(0, len(recording), piece_size):
-        error = refusal(lambda: rig.send_piece(name, offset, recording[offset:][:piece_size]))
-        if error:
-            assert error == "busy", error
-            return False
+    if error := refusal(lambda: send_pieces(rig, name, cut(recording, piece_size))):
+        assert error == "busy", error
+        return False
 
     assert rig.call(f"STATUS {name}")[1:3] == [str(len(recording)), str(zlib.crc32(recording))]
     return True

@@ -15,7 +15,9 @@ import shutil
 import subprocess
 import zlib
 
-from support.harness import SHORT, connect, refusal, running_server, sideways, wait_until_cleared
+from support.harness import (
+    SHORT, connect, read_samples, refusal, running_server, sideways, wait_until_cleared,
+)
 
 GOOD_RUN = sideways.run_header(0, 2, [1]) + b"abcd"
 CHECKSUM = zlib.crc32(GOOD_RUN + sideways.run_header(3, 4, [1])[:10])
@@ -70,6 +72,6 @@ with running_server():
     owner.call("CREATE b 2")
     assert owner.call("STATUS b") == ["2", "0", "0", "0", "open"]
     for name in names:
-        assert b"".join(part[2] for part in owner.read(name, 2, 0, 9)) == b"xyz", name
+        assert read_samples(owner, name, 2) == b"xyz", name
     wait_until_cleared()
     assert owner.call("USAGE") == ["12", "253", "0"]

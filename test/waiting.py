@@ -2,8 +2,8 @@
 """Uploads and deletes from sources that keep the client waiting.
 
 The server closes a connection that has been idle for ten minutes. The gate can't wait for that, so
-it goes through a relay that does so after five seconds. slow/waiting.sh passes `real`, to go
-straight to the server and wait in earnest."""
+it goes through a relay that does so after five seconds. At full size, in slow/waiting.sh, it goes
+straight to the server and waits in earnest."""
 import contextlib
 import io
 import itertools
@@ -19,12 +19,13 @@ import threading
 import time
 from concurrent.futures import ThreadPoolExecutor
 
-from support.harness import TOKEN, connect, refusal, running_server, sideways
+from support.harness import (
+    IS_FULL_SIZE, MIB, TOKEN, column, connect, cut, read_samples, refusal, running_server, sideways,
+    upload_open,
+)
 
-IS_REAL = sys.argv[1:] == ["real"]
-IDLE_LIMIT = 600 if IS_REAL else 5
-PAUSE = 630 if IS_REAL else 7
-MIB = 1 << 20
+IDLE_LIMIT = 600 if IS_FULL_SIZE else 5
+PAUSE = 630 if IS_FULL_SIZE else 7
 
 
 class Relay(socketserver.ThreadingTCPServer):
@@ -45,7 +46,7 @@ class Relayed(socketserver.BaseRequestHandler):
 
 
 def rig_address():
-    return ("127.0.0.1", int(os.environ["PORT"])) if IS_REAL else relay.server_address
+    return ("127.0.0.1", int(os.environ["PORT"])) if IS_FULL_SIZE else relay.server_address
 
 
 def connect_rig():
@@ -62,8 +63,8 @@ def hundred_runs(first):
     starts = range(first, first + 10_000, 100)
     frames = [random.Random(start).randbytes(100 * 512 * 2) for start in starts]
     headers = [sideways.run_header(start, start + 100, range(512)) for start in starts]
-    column = memoryview(b"".join(frames)).cast("H")[::512].tobytes()
-    return b"".join(header + run for header, run in zip(headers, frames)), column
+    runs = b"".join(header + run for header, run in zip(headers, frames))
+    return runs, column(b"".join(frames), 0, 512)
 
 
 def upload_from_pipe(client, name, write, buffering=-1):
@@ -106,7 +107,7 @@ def a_rig_that_goes_silent():
 
 def expect_progress(name, expected):
     """In the gate, other scripts compete for the machine, so the server may not be keeping up."""
-    deadline = time.monotonic() + (0 if IS_REAL else 30)
+    deadline = time.monotonic() + (0 if IS_FULL_SIZE else 30)
     while refusal(lambda: progress(name)) or progress(name) != expected:
         assert time.monotonic() < deadline, (name, progress(name), expected)
         time.sleep(0.1)
@@ -124,17 +125,14 @@ def a_rig_that_writes_its_pause():
 class SlowFile(io.BytesIO):
     def read(self, size):
         data = super().read(size)
-        time.sleep(len(data) / MIB * (92 if IS_REAL else 1))
+        time.sleep(len(data) / MIB * (92 if IS_FULL_SIZE else 1))
         return data
 
 
 def a_slow_file_is_resumed_and_deleted():
     recording = sideways.run_header(0, 8192, range(512)) + random.Random(1).randbytes(8 * MIB)
     client = connect_rig()
-    client.call("CREATE slow 2")
-    for offset in range(0, 7 * MIB, MIB):
-        client.send_piece("slow", offset, recording[offset:offset + MIB])
-
+    upload_open(client, "slow", cut(recording[:7 * MIB]))
     client.upload("slow", 2, SlowFile(recording))
     assert progress("slow") == (8_389_650, 8192, "finished")
     client.delete("slow", SlowFile(recording))
@@ -164,9 +162,7 @@ def a_source_that_stalls_anywhere(kind, place):
     stall_at = [0, sent // 2, sent, len(recording), draw.randrange(len(recording))][min(place, 4)]
 
     client = connect_rig()
-    client.call(f"CREATE {name} 2")
-    for offset in range(0, sent, MIB):
-        client.send_piece(name, offset, recording[offset:min(sent, offset + MIB)])
+    upload_open(client, name, cut(recording[:sent]))
 
     def write(pipe):
         pipe.write(recording[:stall_at])
@@ -181,7 +177,7 @@ def a_source_that_stalls_anywhere(kind, place):
     else:
         upload_from_pipe(client, name, write, buffering=0 if kind == "raw" else -1)
     assert progress(name) == (len(recording), len(samples) // 2, "finished")
-    assert b"".join(part[2] for part in connect().read(name, 3, 0, MIB)) == samples
+    assert read_samples(connect(), name, 3) == samples
 
     client.delete(name, StallingFile(recording, stall_at))
     assert refusal(lambda: progress(name)) == "missing"
