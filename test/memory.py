@@ -30,8 +30,12 @@ def upload_and_read(client, name, width, stream, channel, expected, may_have_gap
     assert read_samples(client, name, channel, may_have_gaps=may_have_gaps) == expected, name
 
 
+def wait_for_connections_to_close():
+    time.sleep(1)  # The server has to notice that the last load's have.
+
+
 def connect_all(count):
-    time.sleep(1)  # The server has to notice that the last load's connections have closed.
+    wait_for_connections_to_close()
     return [connect() for _ in range(count)]
 
 
@@ -116,9 +120,11 @@ def deleting_it_all():
     del owner  # The next load needs every connection.
     many_rigs_with_the_widest_frames()
     rigs_that_scan_their_electrodes()
-    [owner] = connect_all(1)
+    wait_for_connections_to_close()
     wait_until_cleared(1800)
-    assert int(owner.call("USAGE")[0]) == CONNECTIONS + FLICKERING_RIGS
+
+    # A connection that had been idle through that wait might have been closed.
+    assert int(connect().call("USAGE")[0]) == CONNECTIONS + FLICKERING_RIGS
 
 
 with running_server("--memory", str(BUDGET_MIB)) as server:
