@@ -75,6 +75,10 @@ fn read_channel(channel: Int, from: Int, to: Int) -> List<u8> {
   exchange("analyst", analyst_token, "READ dish {channel} {from} {to}\n").bytes()
 }
 
+fn data_part(start: Int, end: Int, bytes: [u8]) -> List<u8> {
+  concat(["DATA {start} {end} {bytes.size} {crc.crc32(0, bytes)}\n", bytes])
+}
+
 // The part of a reply that has these samples of the rig's.
 fn samples(channel: Int, start: Int, end: Int) -> List<u8> {
   var bytes = List<u8>()
@@ -82,7 +86,7 @@ fn samples(channel: Int, start: Int, end: Int) -> List<u8> {
     bytes.extend(rig.sample(channel, instant) else panic("it was off"))
   }
 
-  concat(["DATA {start} {end} {bytes.size} {crc.crc32(0, bytes)}\n", bytes])
+  data_part(start, end, bytes)
 }
 
 test "a channel that was off has a gap, and one that recorded zeros has zeros" {
@@ -341,15 +345,11 @@ test "a piece that can't be saved is neither acknowledged nor served" {
 test "rigs that go silent in large pieces only delay other large pieces" {
   with_server(() => {
     for name in ["dish", "well"] { expect send("rig", "CREATE {name} 2") == "OK" }
-    for i in 0..16 {
-      _ = write_bytes("silent-{i}", "AUTH {uploader_token}\nPIECE dish 0 1048576 0\n", 1s)
-    }
-
-    large = Rig { width: 2, periods: [Period { length: 33_000, channels: [1] }] }.stream()
-    expect send_bytes("waiting", piece_request("well", 0, large)) == ""
+    _ = take_all_room()
+    expect send_bytes("waiting", piece_request("well", 0, large_piece())) == ""
     expect send_piece("rig", 0, 39) == "OK 39"
     expect read_channel(3, 0, 12) == "GAP 0 2\nOK 2\n"
-    expect write_bytes("waiting", "", 1m).bytes() == "OK {large.size}\n"
+    expect write_bytes("waiting", "", 1m).bytes() == "OK 66020\n"
   })
 }
 
@@ -358,15 +358,24 @@ fn begin_request(connection: Str, beginning: [u8]) {
   _ = write_bytes(connection, beginning, 100ms)
 }
 
+// Its 66,020 bytes are just enough that it needs room.
+fn large_piece() -> List<u8> {
+  Rig { width: 2, periods: [Period { length: 33_000, channels: [1] }] }.stream()
+}
+
+// Sixteen rigs each begin a large piece, and go silent. Returns the names of their connections.
+fn take_all_room() -> List<Text> {
+  holders = List.filled_by(16, i => "holder-{i}")
+  _ = tasks.map(holders, holder => begin_request(holder, "PIECE dish 0 1048576 0\n"))
+  holders
+}
+
 // Sixteen rigs hold the room for large pieces for `wait` seconds. Meanwhile another begins a piece,
 // which takes `transfer` seconds to arrive once its turn has come. Returns the reply to that.
 fn send_after_waiting(wait: Int, transfer: Int) -> Text {
   expect send("rig", "CREATE dish 2") == "OK"
-  holders = List.filled_by(16, i => "holder-{i}")
-  _ = tasks.map(holders, holder => begin_request(holder, "PIECE dish 0 1048576 0\n"))
-
-  large = Rig { width: 2, periods: [Period { length: 33_000, channels: [1] }] }.stream()
-  var unsent = piece_request("dish", 0, large)
+  holders = take_all_room()
+  var unsent = piece_request("dish", 0, large_piece())
   begin_request("waiting", unsent[..100])
   unsent.remove_range(0, 100)
   for _ in 0..wait by 10 {
@@ -457,8 +466,8 @@ test "batches that a piece left are served, and are rearranged after a power fai
   var expected = List<u8>()
   for start in [0, 4_096, 8_192] {
     sample = sweeper.sample(4_095, start + 4_095) else panic("it's the last of each sweep")
-    header = "GAP {start} {start + 4_095}\nDATA {start + 4_095} {start + 4_096} 8"
-    expected.extend(concat(["{header} {crc.crc32(0, sample)}\n", sample]))
+    expected.extend("GAP {start} {start + 4_095}\n")
+    expected.extend(data_part(start + 4_095, start + 4_096, sample))
   }
 
   expected.extend("OK 12288\n")
@@ -565,16 +574,17 @@ fn upload_example(name: Str) {
   expect send("rig", "FINISH {name} 80 923807213") == "OK"
 }
 
-fn data_part(start: Int, end: Int, bytes: [u8]) -> Text {
-  "DATA {start} {end} {bytes.size} {crc.crc32(0, bytes)}\n{bytes.utf8_lossy()}"
-}
-
 fn expect_example(connection: Str, name: Str) {
   expect send(connection, "STATUS {name}") == "OK 2 80 923807213 5 finished"
-  expect send(connection, "READ {name} 1 0 5")
-    == "{data_part(0, 2, [10, 0, 11, 0])}GAP 2 4\n{data_part(4, 5, [14, 0])}OK 5"
-  expect send(connection, "READ {name} 2 0 5")
-    == "{data_part(0, 5, [20, 0, 21, 0, 22, 0, 23, 0, 24, 0])}OK 5"
+  expect send(connection, "READ {name} 1 0 5").bytes
+    == concat([data_part(0, 2, [10, 0, 11, 0]), "GAP 2 4\n", data_part(4, 5, [14, 0]), "OK 5"])
+  expect send(connection, "READ {name} 2 0 5").bytes
+    == concat([data_part(0, 5, [20, 0, 21, 0, 22, 0, 23, 0, 24, 0]), "OK 5"])
+}
+
+// Its width is 8. A read of it is more than the network can hold, and so waits for the analyst.
+fn long_recording() -> List<u8> {
+  Rig { width: 8, periods: [Period { length: 60_000, channels: [1] }] }.stream()
 }
 
 // Gives clearing some time to end.
@@ -631,10 +641,8 @@ test "a deleted recording stays gone, and the next of its name has nothing of it
     expect send("after", "CREATE dish-1 1") == "OK"
     expect send("after", "STATUS dish-1") == "OK 1 0 0 0 open"
     expect send("after", "CHANNELS dish-1") == "OK"
-    run = concat([model.header_bytes(0, 3, [2]), "xyz"])
-    expect send_bytes("after", piece_request("dish-1", 0, run)) == "OK 23"
-    expect send("after", "READ dish-1 1 0 5") == "GAP 0 3\nOK 3"
-    expect send("after", "READ dish-1 2 0 5") == "{data_part(0, 3, "xyz")}OK 3"
+    expect send_bytes("after", piece_request("dish-1", 0, short())) == "OK 23"
+    expect_short_samples("after", "dish-1")
     expect send("after", "LIST") == "OK dish-1 dish-10"
     expect send("after", "USAGE") == "OK 2 103 0"
   })
@@ -689,9 +697,8 @@ test "a piece whose recording is deleted as it arrives isn't added to the next o
 test "a piece whose recording is deleted while it waits its turn is refused too" {
   with_server(() => {
     expect send("owner", "CREATE dish 2") == "OK"
-    for i in 0..16 { begin_request("silent-{i}", "PIECE dish 0 1048576 0\n") }
-    large = Rig { width: 2, periods: [Period { length: 33_000, channels: [1] }] }.stream()
-    expect send_bytes("waiting", piece_request("dish", 0, large)) == ""
+    _ = take_all_room()
+    expect send_bytes("waiting", piece_request("dish", 0, large_piece())) == ""
     expect send("owner", "DELETE dish 0 0") == "OK"
     expect send("owner", "CREATE dish 2") == "OK"
     expect write_bytes("waiting", "", 1m).bytes() == "ERR missing\n"
@@ -731,7 +738,7 @@ test "a piece whose recording is created and deleted as it arrives isn't added t
 }
 
 test "a read that a deletion overtakes sends some whole parts, and then an error" {
-  long = Rig { width: 8, periods: [Period { length: 60_000, channels: [1] }] }.stream()
+  long = long_recording()
   with_server(() => {
     expect send("rig", "CREATE dish 8") == "OK"
     expect send_bytes("rig", piece_request("dish", 0, long)) == "OK {long.size}"
@@ -813,8 +820,12 @@ fn upload_short(name: Str) {
 
 fn expect_short(connection: Str, name: Str) {
   expect send(connection, "STATUS {name}") == "OK 1 23 2879747484 3 finished"
+  expect_short_samples(connection, name)
+}
+
+fn expect_short_samples(connection: Str, name: Str) {
   expect send(connection, "READ {name} 1 0 5") == "GAP 0 3\nOK 3"
-  expect send(connection, "READ {name} 2 0 5") == "{data_part(0, 3, "xyz")}OK 3"
+  expect send(connection, "READ {name} 2 0 5").bytes == concat([data_part(0, 3, "xyz"), "OK 3"])
 }
 
 fn upload_two_dishes() {
@@ -927,7 +938,7 @@ test "when requests race for a name or a recording, each recording ends with jus
 }
 
 test "a read carries on when its recording is renamed, unless it's then deleted" {
-  long = Rig { width: 8, periods: [Period { length: 60_000, channels: [1] }] }.stream()
+  long = long_recording()
   whole = "{long.size} {crc.crc32(0, long)}"
   with_server(() => {
     expect send("rig", "CREATE dish 8") == "OK"
