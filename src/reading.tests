@@ -1,10 +1,10 @@
 // These tests upload to a State, read it back, and compare what they get with the model.
 import crc
-import server/saved_state
 import ./batch { Limits }
 import ./model { DrawnPeriod, Length, Period, Pick, PieceSize, Rig }
 import ./recording { Piece }
 import ./rejection { Rejection }
+import ./state { follows_rules }
 import ./units { Name, Width }
 
 const dish = Id.numbered(0)
@@ -47,9 +47,7 @@ fn expect_reads(
 fn change(edit state: State, apply: fn(edit State) fails Rejection) {
   before = copy state
   apply(edit state)
-  var tx = saved_state.fake_tx("", Moment.epoch())
-  saved_state.run_rules(before, state, edit tx)
-  expect tx.broken_rule is none
+  expect follows_rules(before, state)
 }
 
 fn upload(edit state: State, id: Id, bytes: [u8], limits: Limits) {

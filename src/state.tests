@@ -218,8 +218,14 @@ fn is_allowed(make_edit: fn(edit State) fails Rejection) -> Bool {
 }
 
 fn is_allowed_from(before: State, make_edit: fn(edit State) fails Rejection) -> Bool {
-  var after = copy before, tx = saved_state.fake_tx("", Moment.epoch())
+  var after = copy before
   make_edit(edit after)
+  follows_rules(before, after)
+}
+
+// Runs the checks that the store makes on every write.
+pub fn follows_rules(before: State, after: State) -> Bool {
+  var tx = saved_state.fake_tx("", Moment.epoch())
   saved_state.run_rules(before, after, edit tx)
   tx.broken_rule is none
 }
@@ -248,16 +254,14 @@ test "a chunk can't be swapped for another of the same size, or moved" {
 }
 
 test "acknowledged bytes can't be taken back, even if they hold no samples" {
-  before = state_with(steady_rig(0, 5), 100)
-  var after = copy before, tx = saved_state.fake_tx("", Moment.epoch())
-  if each(true, false) {
-    after.recordings.remove(dish)
-  } else {
-    after.recordings.put(dish, Recording(8))
-  }
-
-  saved_state.run_rules(before, after, edit tx)
-  expect tx.broken_rule is not none
+  is_removed = each(true, false)
+  expect not is_allowed_from(state_with(steady_rig(0, 5), 100), state => {
+    if is_removed {
+      state.recordings.remove(dish)
+    } else {
+      state.recordings.put(dish, Recording(8))
+    }
+  })
 }
 
 test "a recording can only be removed by a deletion that gives its size and checksum" {
