@@ -7,8 +7,6 @@ import ./rejection { Rejection }
 import ./state { follows_rules }
 import ./units { Name, Width }
 
-const dish = Id.numbered(0)
-
 // Reads every channel, and expects just the rig's samples and gaps, up to `complete_until`.
 fn expect_reads(
   state: State,
@@ -68,12 +66,14 @@ test "after each piece, every channel reads as it was recorded" (
   limits = Limits { block: block_limit, new_blocks }  // so small that reads cross blocks and chunks
   rig = model.drawn_rig(width, periods.first_items(8))
   var state = State.new()
+  state.create("earlier", 1)
   state.create("dish", width)
+  state.create("later", 1)
+  (earlier, dish, later) = (state.id_of("earlier"), state.id_of("dish"), state.id_of("later"))
 
-  // These sort on either side of it, and none of their samples may turn up in it.
-  for name in ["dis", "dish2"] {
-    state.create(name, 1)
-    id = state.id_of(name)
+  // Their rows lie on either side of its own, and none of their samples may turn up in it.
+  expect earlier < dish < later
+  for id in [earlier, later] {
     upload(edit state, id, model.header_bytes(0, 2, model.drawn_channels) + [9; 8], limits)
   }
 
