@@ -105,8 +105,7 @@ fn respond(edit connection: listener.Connection, request: Request) {
       connection.send(protocol.list_line(channels))
     }
     :read(name, channel, from, to) => {
-      cursor = storage.read(state => { reading.begin(state, state.id_of(name), channel, from, to) })
-
+      cursor = storage.read(state => reading.begin(state, state.id_of(name), channel, from, to))
       send_channel(edit connection, cursor)
     }
   }
