@@ -136,6 +136,8 @@ After either of those, or no reply, a write may or may not have been saved, and 
 
 **Speed.** `RENAME` and `DELETE` take milliseconds at any size. On a machine with four cores, 512 channels went in at about 33 MiB a second, which all uploads share, and clearing 1 GiB took 26 to 40 seconds. Pieces under 64 KiB are slower. Rigs that scan 4,096 channels a few at a time went in at only about 1.5 MiB a second. Their recordings took half as much space again on disk, and four times as long to clear as to upload.
 
+**Clearing is much slower during an upload,** so delete large recordings while the rigs are quiet. Beside a rig that sent 20 MiB a second, 3 GiB took three and a half minutes. With 10 GiB, no space had come back after ten minutes, and on a busy machine the rig fell behind.
+
 ## Damage, and how to restore
 
 The store checks all that it reads, so damaged samples are never served. Nothing looks for damage unasked, so to check a recording, read all of its channels. These are the signs:
